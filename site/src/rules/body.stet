@@ -1,0 +1,146 @@
+// The bottle as a solid thing, which falls, bumps into the kitchen and stands on two legs.
+import ./geometry { Point, Rect, point, turned, wrapped }
+import ./kitchen
+import ./ticks { tick_seconds }
+
+pub const gravity = 300.0
+const air_drag = 0.55
+const friction = 0.9
+const bounce = 0.2
+
+// Slower bumps than this don't bounce, or the bottle would never settle.
+const bouncing_speed = 60.0
+
+// How hard the bottle is to turn, for its weight.
+const inertia = 1400.0
+
+// The feet are this far below the bottle's middle, and this far to each side.
+pub const standing_height = 62.0
+pub const foot_spread = 36.0
+
+data Ball { middle: Point, radius: F64 }
+
+// The hull is a cluster of balls, with no gap between them that a shelf could slip into.
+const hull: List<Ball> = [
+  Ball { middle: point(0.0, -31.0), radius: 26.0 },
+  Ball { middle: point(0.0, -10.0), radius: 26.0 },
+  Ball { middle: point(0.0, 11.0), radius: 26.0 },
+  Ball { middle: point(0.0, 40.0), radius: 10.0 },
+  Ball { middle: point(-27.0, 34.0), radius: 7.0 },
+  Ball { middle: point(27.0, 34.0), radius: 7.0 },
+  Ball { middle: point(-foot_spread, standing_height - 6.0), radius: 6.0 },
+  Ball { middle: point(foot_spread, standing_height - 6.0), radius: 6.0 },
+]
+
+// No part of the hull is further than this from the middle.
+const reach = 75.0
+
+// A rocking bottle leaves the ground for a moment, so it counts as supported for this much longer.
+const support_ticks = 8
+
+// `tilt` is 0 when the bottle stands on its legs. `support` counts down once it's in the air.
+pub data Body {
+  position: Point,
+  velocity: Point = point(0.0, 0.0),
+  tilt: F64 = 0.0,
+  spin: F64 = 0.0,
+  support: Int = 0,
+}
+
+// `arm` goes from the bottle's middle to where it's touched, and `normal` points out of the solid.
+data Contact { arm: Point, normal: Point, depth: F64, pressed: F64 = 0.0, rubbed: F64 = 0.0 }
+
+pub fn Body.standing_on(ground: Point) -> Body {
+  Body { position: ground - point(0.0, standing_height), support: support_ticks }
+}
+
+// Where a point of the bottle is in the kitchen.
+pub fn Body.place_of(self, part: Point) -> Point { @position + turned(part, @tilt) }
+
+pub fn Body.is_supported(self) -> Bool { @support > 0 }
+
+pub fn Body.is_at_rest(self) -> Bool {
+  @is_supported() and @velocity.length() < 12.0 and @spin.abs() < 0.25
+}
+
+// Moves on by one tick, with `push` as well as gravity. Returns the speed of the hardest bump.
+pub fn Body.advance(edit self, push: Point) -> F64 {
+  @velocity += (push + point(0.0, gravity) - @velocity * air_drag) * tick_seconds
+
+  var contacts = @contacts()
+  impact = contacts.map(contact => -@velocity.dot(contact.normal)).max() else 0.0
+  @support = if contacts.any(contact => contact.normal.y < -0.5) {
+    support_ticks
+  } else {
+    max(@support - 1, 0)
+  }
+
+  rebound = if impact > bouncing_speed { impact * bounce } else { 0.0 }
+  for _ in 0..8 {
+    for edit contact in contacts { @resolve(edit contact, rebound) }
+  }
+
+  for contact in contacts {
+    @position += contact.normal * max(contact.depth - 0.3, 0.0) * 0.3
+  }
+
+  @position += @velocity * tick_seconds
+  @tilt = wrapped(@tilt + @spin * tick_seconds)
+  max(impact, 0.0)
+}
+
+fn Body.contacts(self) -> List<Contact> {
+  var contacts = List<Contact>()
+  for solid in kitchen.solids {
+    if (solid.nearest_to(@position) - @position).length() > reach { continue }
+    for ball in hull {
+      middle = @place_of(ball.middle)
+      (normal, distance) = way_out(solid, middle)
+      if distance > ball.radius { continue }
+      arm = middle - normal * ball.radius - @position
+      contacts.push(Contact { arm, normal, depth: ball.radius - distance })
+    }
+  }
+
+  contacts
+}
+
+// The direction away from a solid, and the distance from it, which is negative inside.
+fn way_out(solid: Rect, place: Point) -> (Point, F64) {
+  away = place - solid.nearest_to(place)
+  if away.normalize() is some(normal) { return (normal, away.length()) }
+  sides = [
+    (point(0.0, -1.0), solid.top - place.y),
+    (point(0.0, 1.0), place.y - solid.bottom),
+    (point(-1.0, 0.0), solid.left - place.x),
+    (point(1.0, 0.0), place.x - solid.right),
+  ]
+
+  sides.max_by(side => side.1) else panic("a solid has four sides")
+}
+
+// Stops the bottle from moving into the solid, and from sliding along it as far as friction can.
+// The contact keeps the totals, so that a later round can take back what an earlier one overdid.
+fn Body.resolve(edit self, edit contact: Contact, rebound: F64) {
+  pressed = max(contact.pressed + @impulse_to_reach(rebound, contact.arm, contact.normal), 0.0)
+  @knock(contact.arm, contact.normal * (pressed - contact.pressed))
+  contact.pressed = pressed
+
+  along = contact.normal.perpendicular()
+  grip = friction * pressed
+  rubbed = (contact.rubbed + @impulse_to_reach(0.0, contact.arm, along)).clamp(-grip, grip)
+  @knock(contact.arm, along * (rubbed - contact.rubbed))
+  contact.rubbed = rubbed
+}
+
+// The impulse that would give the point at `arm` this speed in this direction.
+fn Body.impulse_to_reach(self, speed: F64, arm: Point, direction: Point) -> F64 {
+  current = (@velocity + arm.perpendicular() * @spin).dot(direction)
+  leverage = arm.cross(direction)
+  (speed - current) / (1.0 + leverage * leverage / inertia)
+}
+
+fn Body.knock(edit self, arm: Point, impulse: Point) {
+  @velocity += impulse
+  @spin += arm.cross(impulse) / inertia
+}
