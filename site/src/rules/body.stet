@@ -18,6 +18,8 @@ const inertia = 1400.0
 pub const standing_height = 62.0
 pub const foot_spread = 36.0
 
+const toppling_tilt = 0.5
+
 data Ball { middle: Point, radius: F64 }
 
 // The hull is a cluster of balls, with no gap between them that a shelf could slip into.
@@ -59,6 +61,14 @@ pub fn Body.place_of(self, part: Point) -> Point { @position + turned(part, @til
 
 pub fn Body.is_supported(self) -> Bool { @support > 0 }
 
+// Whether the bottle is on its legs with something under its middle, and not hanging off an edge.
+pub fn Body.has_footing(self) -> Bool {
+  below = @position + point(0.0, standing_height + 14.0)
+  @is_supported() and not @is_toppled() and kitchen.is_solid(below)
+}
+
+pub fn Body.is_toppled(self) -> Bool { @tilt.abs() > toppling_tilt }
+
 pub fn Body.is_at_rest(self) -> Bool {
   @is_supported() and @velocity.length() < 12.0 and @spin.abs() < 0.25
 }
@@ -66,6 +76,8 @@ pub fn Body.is_at_rest(self) -> Bool {
 // Moves on by one tick, with `push` as well as gravity. Returns the speed of the hardest bump.
 pub fn Body.advance(edit self, push: Point) -> F64 {
   @velocity += (push + point(0.0, gravity) - @velocity * air_drag) * tick_seconds
+
+  if @has_footing() and push.y > -gravity { @keep_foot_planted() }
 
   var contacts = @contacts()
   impact = contacts.map(contact => -@velocity.dot(contact.normal)).max() else 0.0
@@ -87,6 +99,14 @@ pub fn Body.advance(edit self, push: Point) -> F64 {
   @position += @velocity * tick_seconds
   @tilt = wrapped(@tilt + @spin * tick_seconds)
   max(impact, 0.0)
+}
+
+// The feet are tacky with soda, and hold until the jet lifts them. If they could hop or slide,
+// rocking would walk the bottle off its shelf.
+fn Body.keep_foot_planted(edit self) {
+  lower_foot = turned(point(foot_spread.copysign(@tilt), standing_height), @tilt)
+  pivoting = -lower_foot.perpendicular() * @spin
+  @velocity = point(pivoting.x, max(@velocity.y, pivoting.y))
 }
 
 fn Body.contacts(self) -> List<Contact> {

@@ -1,0 +1,126 @@
+const on_counter = point(430.0, 1000.0)
+const in_open_air = point(1100.0, 200.0)
+const open_cap = Controls { is_cap_open: true }
+
+fn hold(edit bottle: Bottle, controls: Controls, ticks: Int) {
+  for _ in 0..ticks { _ = bottle.advance(controls) }
+}
+
+// Rocks the bottle for three seconds, holding each key for so many ticks.
+fn waggle(edit bottle: Bottle, ticks_a_key: Int) {
+  for tick in 0..360 {
+    _ = bottle.advance(Controls { turn: if tick / ticks_a_key % 2 == 0 { :left } else { :right } })
+  }
+}
+
+fn primed(drink: Drink) -> Bottle {
+  var bottle = Bottle.fresh(drink, on_counter)
+  for _ in 0..1000 { bottle.contents.shake(100) }
+  bottle
+}
+
+test "a bottle that's left alone builds no pressure, and can only dribble" {
+  var bottle = Bottle.fresh(:cherryade, on_counter)
+  hold(edit bottle, Controls {}, 600)
+  expect bottle.contents.pressure() == 300
+  hold(edit bottle, open_cap, 120)
+  expect bottle.body.is_at_rest() and bottle.contents.liquid < 400_000
+}
+
+test "waggling at any human pace builds enough pressure to fly, and doesn't topple the bottle" {
+  var bottle = Bottle.fresh(each(Drink.all), on_counter)
+  waggle(edit bottle, each(10, 15, 25, 40))
+  expect F64(bottle.contents.pressure()) > bottle.hover_pressure()
+  hold(edit bottle, Controls {}, 120)
+  expect bottle.body.is_at_rest() and bottle.body.tilt.abs() < 0.05
+  expect (bottle.body.position.x - on_counter.x).abs() < 40.0
+}
+
+test "holding a key on the ground only leans the bottle" {
+  var bottle = Bottle.fresh(:lemonade, on_counter)
+  hold(edit bottle, Controls { turn: :right }, 600)
+  expect 0.2 < bottle.body.tilt < 0.35
+  expect bottle.contents.pressure() < 600
+}
+
+test "a fallen bottle stays down until the right key picks it up" {
+  var bottle = Bottle.fresh(:lemonade, on_counter)
+  bottle.body = Body { position: point(430.0, 940.0), tilt: 1.6 }
+  hold(edit bottle, Controls {}, 240)
+  hold(edit bottle, Controls { turn: :right }, 120)
+  expect bottle.body.tilt > 1.5
+  hold(edit bottle, Controls { turn: :left }, 120)
+  hold(edit bottle, Controls {}, 120)
+  expect bottle.body.is_at_rest() and bottle.body.tilt.abs() < 0.05
+}
+
+test "a bottle with one foot on a shelf falls off it" {
+  var bottle = Bottle.fresh(:lemonade, point(310.0, 680.0))
+  hold(edit bottle, Controls {}, 480)
+  expect bottle.body.position.y > 800.0
+}
+
+test "the jet pushes the bottle the way that it points" {
+  var bottle = primed(:lemonade)
+  bottle.body = Body { position: point(430.0, 600.0), tilt: 0.3 }
+  hold(edit bottle, open_cap, 30)
+  expect bottle.body.velocity.x > 40.0 and bottle.body.velocity.y < -80.0
+}
+
+test "the bottle lifts off just above the pressure that the gauge marks, and not below it" {
+  var bottle = Bottle.fresh(:lemonade, on_counter)
+  is_above = each(false, true)
+  wanted = bottle.hover_pressure() * (if is_above { 1.08 } else { 0.98 })
+  while F64(bottle.contents.pressure()) < wanted { bottle.contents.shake(1) }
+  bottle.body = Body { position: in_open_air }
+  hold(edit bottle, open_cap, 1)
+  expect (bottle.body.velocity.y < 0.0) == is_above
+}
+
+test "a bottle on its head sighs out gas, which barely pushes it" {
+  var sighing = primed(:ginger_beer)
+  sighing.body = Body { position: in_open_air, tilt: 3.1 }
+  var falling = copy sighing
+  hold(edit sighing, open_cap, 60)
+  hold(edit falling, Controls {}, 60)
+  expect sighing.contents.liquid == 400_000 and sighing.contents.pressure() < 5000
+  expect 20.0 < sighing.body.velocity.y - falling.body.velocity.y < 60.0
+}
+
+test "sloshing can uncover the nozzle of a bottle that's upright" {
+  var bottle = primed(:lemonade)
+  while bottle.contents.liquid > 60_000 { _ = bottle.contents.vent(:liquid) }
+  expect bottle.phase_at_nozzle() == :liquid
+  bottle.slosh.angle = 1.3
+  expect bottle.advance(open_cap).jet.free > 0
+}
+
+test "sloshing turns the bottle in the air, with no key held" {
+  var bottle = primed(:lemonade)
+  bottle.body = Body { position: in_open_air }
+  var calm = copy bottle
+  bottle.slosh.speed = 7.0
+  hold(edit bottle, Controls {}, 50)
+  hold(edit calm, Controls {}, 50)
+  expect bottle.body.tilt > 0.15 and calm.body.tilt == 0.0
+}
+
+test "a bottle is spent once it's dry, or too flat to lift itself" {
+  var dry = primed(:lemonade), flat = primed(:lemonade)
+  expect not dry.is_spent() and not Bottle.fresh(:limeade, on_counter).is_spent()
+  while dry.contents.liquid > 0 { _ = dry.contents.vent(:liquid) }
+  while flat.contents.dissolved + flat.contents.free > 140_000 {
+    flat.contents.shake(100)
+    _ = flat.contents.vent(:gas)
+  }
+
+  expect dry.is_spent() and flat.is_spent()
+}
+
+test "with the cap shut, no rocking gets the bottle off the counter" (turns: List<Turn>) {
+  var bottle = Bottle.fresh(:lemonade, on_counter)
+  for turn in turns {
+    hold(edit bottle, Controls { turn }, 14)
+    expect bottle.body.position.y > 910.0
+  }
+}
