@@ -60,7 +60,7 @@ pub fn Bottle.is_spent(self) -> Bool {
   @contents.liquid == 0 or F64(@contents.reachable_pressure()) < @hover_pressure()
 }
 
-pub fn Bottle.advance(edit self, controls: Controls) -> Outcome {
+pub fn Bottle.advance(edit self, controls: Controls, wind: Point = point(0.0, 0.0)) -> Outcome {
   // Whatever lies against the nozzle is what comes out, and only while the cap is lifted.
   claim if old @phase_at_nozzle() == :liquid { result.jet.free == 0 }
   claim if old @phase_at_nozzle() == :gas { result.jet.liquid == 0 and result.jet.dissolved == 0 }
@@ -73,12 +73,12 @@ pub fn Bottle.advance(edit self, controls: Controls) -> Outcome {
   claim @contents.drink == old @contents.drink
 
   jet = if controls.is_cap_open { @contents.vent(@phase_at_nozzle()) } else { Jet {} }
-  impact = @move(controls.turn, jet)
+  impact = @move(controls.turn, jet, wind)
   @contents.shake(@slosh.effort())
   Outcome { jet, impact }
 }
 
-fn Bottle.move(edit self, turn: Turn, jet: Jet) -> F64 {
+fn Bottle.move(edit self, turn: Turn, jet: Jet, wind: Point) -> F64 {
   claim identical(@contents, old @contents)
 
   // The liquid doesn't feel its own shove as a jolt, or it would swing itself ever higher.
@@ -89,7 +89,7 @@ fn Bottle.move(edit self, turn: Turn, jet: Jet) -> F64 {
   spin_before = @body.spin
   @body.spin += steering(@body, turn) * tick_seconds
   push = F64(jet.thrust()) * push_per_thrust / @weight()
-  impact = @body.advance(turned(point(0.0, -push), @body.tilt))
+  impact = @body.advance(turned(point(0.0, -push), @body.tilt) + wind)
   @slosh.advance(@body.spin - spin_before, @contents.drink.thickness)
   impact
 }

@@ -1,0 +1,181 @@
+// One attempt at a route: its landings, its refills and its spills.
+import ./body { Body, standing_height }
+import ./bottle { Bottle, Controls }
+import ./contents { Contents, Jet }
+import ./routes { Coaster, Route, coaster_radius }
+
+// A bump that's faster than this bursts the bottle.
+pub const bursting_speed = 340.0
+
+// About six degrees.
+pub const upright_tilt = 0.1
+
+// How long the bottle has to rest, with its cap shut, to land or to be given up for flat.
+pub const landing_ticks = 48
+const stranding_ticks = 300
+
+// How long a spill lies there before a new bottle is set out.
+const mopping_ticks = 170
+
+// The clock doesn't start until the first key is pressed, so a flight begins as `ready`.
+pub type Stage = ready | flying | spilled(ticks_left: Int) | finished
+
+// `burst` carries the liquid that the bottle still held.
+pub type Event = landed | refilled | burst(liquid: Int) | ran_flat | replaced
+
+pub data Report { jet: Jet = Jet {}, impact: F64 = 0.0, event: Event? = none }
+
+pub type Flight {
+  pub readonly route: Route,
+  pub readonly bottle: Bottle,
+  pub readonly stage: Stage = :ready,
+  // These are positions in the route's coasters. The bottle was last filled at `home`.
+  pub readonly visited: List<Int> = [0],
+  pub readonly home: Int = 0,
+  pub readonly ticks: Int = 0,
+  pub readonly resting_ticks: Int = 0,
+  pub readonly spills: Int = 0,
+}
+  claim 0 <= @home < @route.coasters().size
+  // No coaster counts twice, and a flight is finished only when it has been to them all.
+  claim every i, index in @visited {
+    0 <= index < @route.coasters().size and not @visited[..i].has(index)
+  }
+  claim (@stage == :finished) == (@visited.size == @route.coasters().size)
+
+pub fn Flight.new(route: Route) -> Flight {
+  Flight { route, bottle: filled_at(route.coasters()[0]) }
+}
+
+fn filled_at(coaster: Coaster) -> Bottle { Bottle.fresh(coaster.drink, coaster.ground) }
+
+pub fn Flight.home_coaster(self) -> read Coaster { @route.coasters()[@home] }
+
+// The coaster that the flight started on isn't a landing.
+pub fn Flight.landings(self) -> Int { @visited.size - 1 }
+pub fn Flight.landings_needed(self) -> Int { @route.coasters().size - 1 }
+
+// The coaster that the bottle is directly on top of, whichever way up it is.
+pub fn Flight.coaster_below(self) -> Int? {
+  @route.coasters().find_where(coaster => is_over(@bottle.body, coaster))
+}
+
+fn is_over(body: Body, coaster: Coaster) -> Bool {
+  (body.position.x - coaster.ground.x).abs() <= coaster_radius
+    and 0.0 < coaster.ground.y - body.position.y <= standing_height + 10.0
+}
+
+// The coaster that the bottle is standing upright and still on, if it has something to offer.
+pub fn Flight.coaster_pouring(self) -> Int? {
+  index = try @coaster_below()
+  is_standing = @bottle.body.is_at_rest() and @bottle.body.tilt.abs() <= upright_tilt
+  if is_standing and (index != @home or not @bottle.contents.is_full()) { index } else { none }
+}
+
+spec fn is_poured(report: Report) -> Bool { report.event == :landed or report.event == :refilled }
+
+// This spells out the rule in its own numbers, so that it shares no slip with the code.
+spec fn rests_upright_on(body: Body, coaster: Coaster) -> Bool {
+  body.tilt.abs() <= 0.1
+    and body.support > 0
+    and body.velocity.length() < 12.0
+    and body.spin.abs() < 0.25
+    and (body.position.x - coaster.ground.x).abs() <= 62.0
+    and 0.0 < coaster.ground.y - body.position.y <= 72.0
+}
+
+// Moves on by one tick.
+pub fn Flight.advance(edit self, controls: Controls) -> Report {
+  // A landing counts only when the bottle has come to rest, upright, on that coaster.
+  claim @visited == if result.event == :landed { old @visited + [@home] } else { old @visited }
+  claim if is_poured(result) {
+    rests_upright_on(@bottle.body, @home_coaster()) and @resting_ticks >= 48
+  }
+
+  // The total never grows between refills, and a refill is a full bottle of the coaster's drink.
+  claim if is_poured(result) or result.event == :replaced {
+    @bottle.contents == Contents.fresh(@home_coaster().drink)
+  } else {
+    @bottle.contents.total() + result.jet.total() <= old @bottle.contents.total()
+  }
+
+  // A new bottle is only set out after a spill, and never at a coaster that wasn't earned.
+  claim if result.event == :replaced { old @stage is :spilled(_) }
+  claim is_poured(result) or @home == old @home
+  claim if old @stage == :finished { identical(self, old self) }
+
+  if @stage == :ready and controls != Controls {} { @stage = :flying }
+  match @stage {
+    :ready | :finished => Report {}
+    :flying => @fly(controls)
+    :spilled(ticks_left) => @mop_up(ticks_left)
+  }
+}
+
+fn Flight.fly(edit self, controls: Controls) -> Report {
+  require @stage == :flying
+
+  @ticks += 1
+  outcome = @bottle.advance(controls, wind: @route.wind_at(@bottle.body.position))
+  is_resting = @bottle.body.is_at_rest() and not controls.is_cap_open
+  @resting_ticks = if is_resting { @resting_ticks + 1 } else { 0 }
+  Report { jet: outcome.jet, impact: outcome.impact, event: @judge(outcome.impact) }
+}
+
+fn Flight.judge(edit self, impact: F64) -> Event? {
+  require @stage == :flying
+
+  if impact > bursting_speed {
+    liquid = @bottle.contents.liquid
+    @bottle.contents.spill()
+    @give_up()
+    return :burst(liquid)
+  }
+
+  if @resting_ticks >= landing_ticks and @coaster_pouring() is some(index) { return @land(index) }
+  if @resting_ticks >= stranding_ticks and @bottle.is_spent() {
+    @give_up()
+    return :ran_flat
+  }
+
+  none
+}
+
+fn Flight.land(edit self, index: Int) -> Event {
+  require @stage == :flying and 0 <= index < @route.coasters().size
+
+  @home = index
+  @bottle.contents = Contents.fresh(@route.coasters()[index].drink)
+  if @visited.has(index) { return :refilled }
+  @visited.push(index)
+  if @visited.size == @route.coasters().size { @stage = :finished }
+  :landed
+}
+
+// Abandons this bottle, which counts as a spill. A new one follows, on the last coaster.
+pub fn Flight.give_up(edit self) {
+  claim if old @stage == :flying {
+    identical(self, Flight { ..old self, stage: :spilled(mopping_ticks), spills: old @spills + 1 })
+  } else {
+    identical(self, old self)
+  }
+
+  if @stage != :flying { return }
+  @stage = :spilled(mopping_ticks)
+  @spills += 1
+}
+
+fn Flight.mop_up(edit self, ticks_left: Int) -> Report {
+  require @stage is :spilled(_)
+
+  @ticks += 1
+  if ticks_left > 1 {
+    @stage = :spilled(ticks_left - 1)
+    return Report { impact: @bottle.advance(Controls {}).impact }
+  }
+
+  @stage = :flying
+  @bottle = filled_at(@home_coaster())
+  @resting_ticks = 0
+  Report { event: :replaced }
+}

@@ -1,0 +1,115 @@
+import ./geometry { Point, point }
+
+const above_the_sill = point(740.0, 720.0)
+
+// A flight whose bottle has been let go at `position`, with a little of its drink used.
+pub fn dropped(position: Point, tilt: F64 = 0.0, speed: F64 = 0.0) -> Flight {
+  var flight = Flight.new(:breakfast)
+  _ = flight.advance(Controls { is_cap_open: true })
+  flight.bottle.body = Body { position, tilt, velocity: point(0.0, speed) }
+  flight
+}
+
+pub fn events_of(edit flight: Flight, ticks: Int, controls: Controls = Controls {}) -> List<Event> {
+  var events = List<Event>()
+  for _ in 0..ticks {
+    if flight.advance(controls).event is some(event) { events.push(event) }
+  }
+
+  events
+}
+
+test "the clock waits for the first key" {
+  var flight = Flight.new(:breakfast)
+  expect events_of(edit flight, 600) == [] and flight.ticks == 0
+  _ = events_of(edit flight, 30, Controls { turn: :left })
+  expect events_of(edit flight, 600) == [] and flight.ticks == 630
+}
+
+test "resting upright on a coaster lands once, and pours its drink" {
+  var flight = dropped(above_the_sill)
+  expect events_of(edit flight, 60) == []
+  expect events_of(edit flight, 600) == [:landed]
+  expect flight.visited == [0, 1] and (flight.landings(), flight.landings_needed()) == (1, 3)
+  expect flight.bottle.contents == Contents.fresh(:cream_soda)
+}
+
+test "lying on a coaster isn't a landing, until the bottle is picked up" {
+  var flight = dropped(point(770.0, 750.0), tilt: 1.6)
+  expect events_of(edit flight, 900) == [] and flight.coaster_below() == 1
+  expect events_of(edit flight, 200, Controls { turn: :left }) == []
+  expect events_of(edit flight, 200) == [:landed]
+}
+
+test "leaning on a coaster, or dribbling on it, isn't a landing" {
+  var flight = dropped(above_the_sill)
+  controls = each(Controls { turn: :right }, Controls { is_cap_open: true })
+  _ = events_of(edit flight, 50)
+  expect events_of(edit flight, 600, controls) == [] and flight.coaster_below() == 1
+}
+
+test "standing beside a coaster, or on the counter beneath one, isn't a landing" {
+  var flight = dropped(each(point(810.0, 720.0), point(740.0, 920.0)))
+  expect events_of(edit flight, 900) == [] and flight.bottle.body.is_at_rest()
+}
+
+test "coming back to a coaster refills the bottle, but doesn't count again" {
+  var flight = dropped(point(430.0, 920.0))
+  expect events_of(edit flight, 600) == [:refilled]
+  expect flight.landings() == 0 and flight.bottle.contents.is_full()
+}
+
+test "resting on the coaster doesn't take away the pressure that was shaken up there" {
+  var flight = Flight.new(:breakfast)
+  for _ in 0..10 {
+    _ = events_of(edit flight, 18, Controls { turn: :left })
+    _ = events_of(edit flight, 18, Controls { turn: :right })
+  }
+
+  expect events_of(edit flight, 600) == [] and flight.bottle.contents.pressure() == 4000
+}
+
+test "a hard landing bursts the bottle, and a new one is set out on the last coaster" {
+  var flight = dropped(above_the_sill)
+  _ = events_of(edit flight, 300)
+  flight.bottle.body = Body { position: point(185.0, 600.0), velocity: point(0.0, 400.0) }
+  expect events_of(edit flight, 30) == [:burst(400_000)] and flight.bottle.contents.total() == 0
+  expect events_of(edit flight, 600) == [:replaced]
+  expect (flight.spills, flight.landings()) == (1, 1)
+  expect flight.bottle.body.position.x.is_near(740.0, 1.0)
+  expect flight.bottle.contents == Contents.fresh(:cream_soda)
+}
+
+test "a landing just under the bursting speed is survived" {
+  var flight = dropped(above_the_sill, speed: 320.0)
+  expect events_of(edit flight, 600) == [:landed]
+}
+
+test "a dry bottle is given up after it has lain still, unless it's on a coaster" {
+  var stranded = dropped(point(1000.0, 920.0)), saved = dropped(above_the_sill)
+  stranded.bottle.contents.spill()
+  saved.bottle.contents.spill()
+  expect events_of(edit stranded, 900) == [:ran_flat, :replaced] and stranded.spills == 1
+  expect events_of(edit saved, 900) == [:landed] and saved.spills == 0
+}
+
+test "giving up twice is one spill, and giving up before the start is none" {
+  var flight = dropped(above_the_sill), unstarted = Flight.new(:breakfast)
+  flight.give_up()
+  flight.give_up()
+  unstarted.give_up()
+  expect (flight.spills, unstarted.spills) == (1, 0)
+  expect events_of(edit flight, 600) == [:replaced] and flight.landings() == 0
+}
+
+test "the coasters can be visited in any order, and the last one stops the clock" {
+  var flight = dropped(above_the_sill)
+  for position in [point(835.0, 160.0), above_the_sill, point(185.0, 600.0)] {
+    flight.bottle.body = Body { position }
+    expect events_of(edit flight, 300) == [:landed]
+  }
+
+  ticks = flight.ticks
+  expect flight.stage == :finished and flight.visited == [0, 3, 1, 2]
+  expect events_of(edit flight, 100, Controls { turn: :left }) == [] and flight.ticks == ticks
+}
