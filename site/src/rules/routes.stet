@@ -13,9 +13,9 @@ pub table Draft | area: Rect                         | push: Point {
 }
 
 pub table Route | title: Str       | summary: Str                                   | par_seconds: Int {
-  breakfast     | "Breakfast"      | "Three short hops, in still air."              | 45
-  teatime       | "Teatime"        | "Across the stove, where the pot is steaming." | 70
-  midnight      | "Midnight snack" | "The long way round, with the window open."    | 100
+  breakfast     | "Breakfast"      | "Three short hops, in still air."              | 40
+  teatime       | "Teatime"        | "Across the stove, where the pot is steaming." | 60
+  midnight      | "Midnight snack" | "The long way round, with the window open."    | 90
 }
 
 const breakfast_coasters: List<Coaster> = [
