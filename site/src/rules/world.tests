@@ -1,0 +1,44 @@
+import ./bottle { Turn }
+import ./kitchen
+
+type Ticks = Int where 1 <= it <= 90
+
+fn primed(route: Route) -> World {
+  var world = World.new(route)
+  for tick in 0..300 {
+    _ = world.advance(Controls { turn: if tick / 15 % 2 == 0 { :left } else { :right } })
+  }
+
+  world
+}
+
+test "whatever keys are mashed, the drink that leaves the bottle is the drink on the kitchen" (
+  route: Route,
+  presses: List<(Turn, Bool, Ticks)>,
+) {
+  set_time_limit(120s)
+  var world = primed(route), lost = 0, painted = 0
+  for (turn, is_cap_open, ticks) in presses {
+    for _ in 0..ticks {
+      before = world.flight.bottle.contents.liquid
+      report = world.advance(Controls { turn, is_cap_open })
+      is_refill = report.event is some(:landed | :refilled | :replaced)
+      if not is_refill { lost += before - world.flight.bottle.contents.liquid }
+      painted += world.take_stains().sum(stain => stain.liquid)
+      expect painted + world.spray.drops.sum(drop => drop.liquid) == lost
+      expect not kitchen.is_solid(world.flight.bottle.body.position)
+    }
+  }
+
+  expect world.spray.stuck == painted
+}
+
+test "holding the cap open all the way up bursts the bottle, and all its drink is on the kitchen" {
+  var world = primed(:breakfast)
+  while world.flight.spills == 0 and world.age < 2000 {
+    _ = world.advance(Controls { is_cap_open: true })
+  }
+
+  for _ in 0..100 { _ = world.advance(Controls {}) }
+  expect world.flight.spills == 1 and world.spray.stuck == 400_000
+}
