@@ -1,0 +1,128 @@
+// The clutter on the shelves. Each prop is drawn from its top left corner, to fill its bounds.
+import ../rules/geometry { point }
+import ../rules/kitchen { Prop }
+import ./pen { Pen, at, box, circle, fill, ink, inked, label, line, oval, paper }
+
+const coral = "#f08a76"
+const teal = "#4f979b"
+const mustard = "#e9b949"
+const steel = "#d5dde3"
+
+pub fn draw(pen: Pen) {
+  for prop in Prop.all {
+    at(pen, point(prop.bounds.left, prop.bounds.top), () => draw_one(pen, prop))
+  }
+}
+
+fn draw_one(pen: Pen, prop: Prop) {
+  match prop {
+    :toaster => toaster(pen)
+    :jam => jam(pen)
+    :books => books(pen)
+    :cereal => cereal(pen)
+    :cactus => cactus(pen)
+    :pot => pot(pen)
+    :tins => tins(pen)
+    :teapot => teapot(pen)
+    :cake => cake(pen)
+    :radio => radio(pen)
+    :cat => cat(pen)
+  }
+}
+
+fn toaster(pen: Pen) {
+  inked(pen, box(30.0, 0.0, 74.0, 30.0, radius: 10.0), "#e8c088")
+  inked(pen, "M0 85V38Q0 14 26 14H109Q135 14 135 38V85z", coral)
+  line(pen, "M16 68V42Q16 30 30 29", "#fac0b1", 6.0)
+  inked(pen, circle(104.0, 58.0, 9.0), paper)
+}
+
+fn jam(pen: Pen) {
+  inked(pen, box(0.0, 12.0, 62.0, 68.0, radius: 10.0), "#a8385a")
+  inked(pen, box(3.0, 0.0, 56.0, 15.0, radius: 4.0), paper)
+  fill(pen, box(8.0, 34.0, 46.0, 26.0, radius: 4.0), paper)
+  label(pen, "JAM", 31.0, 48.0, 16, "#a8385a")
+}
+
+fn books(pen: Pen) {
+  for i, (top, color) in [(0.0, teal), (14.0, coral), (4.0, mustard), (10.0, "#7d6fa8")] {
+    x = F64(i) * 30.0
+    inked(pen, box(x, top, 30.0, 125.0 - top, radius: 3.0), color)
+    line(pen, "M{x + 8.0} {top + 18.0}h14m-14 9h14M{x + 8.0} 108h14", paper, 3.0)
+  }
+}
+
+fn cereal(pen: Pen) {
+  inked(pen, box(0.0, 0.0, 95.0, 135.0, radius: 3.0), mustard)
+  label(pen, "OATS", 47.5, 30.0, 24, "#a8385a")
+  for i in 0..5 {
+    line(pen, circle(24.0 + F64(i) * 12.0, 78.0 - F64(i % 2) * 8.0, 5.0), "#b9772f", 4.0)
+  }
+
+  fill(pen, "M14 84h67a33.5 32 0 0 1 -67 0z", paper)
+}
+
+fn cactus(pen: Pen) {
+  left_arm = "V50Q1 50 1 34V22a6 6 0 0 1 12 0v10q0 5 5 5"
+  right_arm = "V28q5 0 5 -5V15a6 6 0 0 1 12 0V26Q55 41 38 41"
+  inked(pen, "M18 66{left_arm}V11a10 10 0 0 1 20 0{right_arm}V66z", "#6fb577")
+  inked(pen, "M4 70h47l-6 35h-35z", "#d9805a")
+  inked(pen, box(0.0, 62.0, 55.0, 13.0, radius: 3.0), "#e6946d")
+}
+
+fn pot(pen: Pen) {
+  line(pen, "M2 26h136", ink, 9.0)
+  inked(pen, "M10 6h120v64q0 15 -15 15h-90q-15 0 -15 -15z", "#d8574f")
+  inked(pen, box(4.0, 0.0, 132.0, 11.0, radius: 5.0), "#e8776c")
+  for i in 0..5 {
+    fill(pen, circle(30.0 + F64(i) * 20.0, 40.0 + F64(i % 2) * 18.0, 5.0), paper)
+  }
+}
+
+fn tins(pen: Pen) {
+  for (y, color, word) in [(0.0, "#6fb577", "PEAS"), (55.0, coral, "SOUP")] {
+    inked(pen, box(0.0, y, 60.0, 55.0, radius: 4.0), steel)
+    fill(pen, box(2.0, y + 10.0, 56.0, 35.0), color)
+    label(pen, word, 30.0, y + 28.0, 15, paper)
+  }
+}
+
+fn teapot(pen: Pen) {
+  line(pen, "M70 26q22 -4 18 16q-3 14 -18 16", ink, 7.0)
+  inked(pen, "M24 60Q6 54 0 20h10Q14 36 24 36z", "#6c8fd0")
+  inked(pen, circle(47.0, 7.0, 6.0), paper)
+  inked(pen, "M28 75Q14 62 16 42Q20 12 47 12Q74 12 78 42Q80 62 66 75z", "#6c8fd0")
+  line(pen, "M26 26H68M22 48q6 -8 12 0t12 0t12 0t12 0", paper, 3.0)
+}
+
+fn cake(pen: Pen) {
+  inked(pen, box(6.0, 12.0, 88.0, 56.0, radius: 7.0), "#e8c088")
+  line(pen, "M9 49H91", "#a8385a", 6.0)
+  inked(
+    pen,
+    "M6 30V19q0 -7 7 -7h74q7 0 7 7v11q-11 12 -22 0q-11 12 -22 0q-11 12 -22 0q-11 12 -22 0z",
+    paper,
+  )
+  for x in [24.0, 50.0, 76.0] { inked(pen, circle(x, 7.0, 6.0), "#d8574f") }
+  inked(pen, box(0.0, 67.0, 100.0, 8.0, radius: 4.0), steel)
+}
+
+fn radio(pen: Pen) {
+  inked(pen, box(0.0, 0.0, 102.0, 70.0, radius: 14.0), teal)
+  inked(pen, circle(34.0, 36.0, 22.0), "#efe2c4")
+  line(pen, "M22 27h24M18 36h32M22 45h24", "#b9a67c", 3.0)
+  inked(pen, box(66.0, 14.0, 26.0, 14.0, radius: 3.0), paper)
+  inked(pen, circle(79.0, 48.0, 8.0), mustard)
+}
+
+// Its eyes move, so the scene draws those.
+fn cat(pen: Pen) {
+  fur = "#57556e"
+  line(pen, "M84 98q22 20 4 62q-6 16 6 26", ink, 17.0)
+  line(pen, "M84 98q22 20 4 62q-6 16 6 26", fur, 10.0)
+  inked(pen, "M12 105Q4 60 30 40Q100 22 100 84Q100 105 84 105z", fur)
+  inked(pen, "M2 36L4 0L24 14H46L66 0L68 36Q68 64 35 64Q2 64 2 36z", fur)
+  fill(pen, "M31 45h8l-4 5zM9 9l9 7l-9 5zM61 9l-9 7l9 5z", "#f5a08c")
+  line(pen, "M20 49l-22 -1M20 53l-20 6M50 49l22 -1M50 53l20 6", paper, 1.2)
+  for x in [26.0, 48.0] { inked(pen, oval(x, 99.0, 11.0, 6.0), paper) }
+}
