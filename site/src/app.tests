@@ -1,7 +1,9 @@
-import test_tabs { css, open_tab }
+import test_tabs { css, open_tab, wait }
 
-test "the fridge is drawn where the bottle would hit it" with test_tabs {
+test "the bottle is drawn on the counter, full of lemonade" with test_tabs {
   tab = open_tab("/")
-  expect tab.color_at(css("canvas"), 1060.0, 580.0).r > 200
-  expect tab.color_at(css("canvas"), 1030.0, 580.0).r < 200
+  tab.resize(1400, 760)
+  wait(50ms)
+  color = tab.color_at(css("canvas"), 430.0, 436.0)
+  expect color.r > 240 and color.g > 200 and color.b < 200
 }

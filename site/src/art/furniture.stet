@@ -2,7 +2,7 @@
 import browser
 import ../rules/geometry { Rect, point }
 import ../rules/kitchen { chimney, counter, floor, fridge, hood, table_top }
-import ./pen { Pen, at, box, box_of, circle, fill, ink, inked, label, line, paper }
+import ./sketch { Pen, at, box, box_of, circle, fill, ink, inked, label, line, paper }
 
 const wood = "#dba36a"
 const steel = "#d5dde3"

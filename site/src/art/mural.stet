@@ -1,9 +1,12 @@
-// The kitchen as one large picture, which is drawn once for each flight.
+// The kitchen as one large picture, which is drawn once for each flight. Stains are painted
+// straight onto it, so a messy kitchen costs no more to show than a clean one.
 import browser
 import ../rules/kitchen
 import ../rules/routes { Route }
+import ../rules/spray { Stain }
 import ./furniture
-import ./pen { pen_of }
+import ./mess
+import ./sketch { pen_of }
 import ./props
 import ./room
 
@@ -23,4 +26,9 @@ pub fn draw_clean(canvas: HTMLCanvasElement, route: Route) {
   props.draw(pen)
   room.light(pen, route)
   room.garden(pen, route)
+}
+
+pub fn add_stains(canvas: HTMLCanvasElement, stains: [Stain]) {
+  pen = pen_of(canvas)
+  for stain in stains { mess.draw_stain(pen, stain) }
 }

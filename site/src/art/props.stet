@@ -1,7 +1,7 @@
 // The clutter on the shelves. Each prop is drawn from its top left corner, to fill its bounds.
 import ../rules/geometry { point }
 import ../rules/kitchen { Prop }
-import ./pen { Pen, at, box, circle, fill, ink, inked, label, line, oval, paper }
+import ./sketch { Pen, at, box, circle, fill, ink, inked, label, line, oval, paper }
 
 const coral = "#f08a76"
 const teal = "#4f979b"

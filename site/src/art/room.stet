@@ -3,7 +3,7 @@ import browser
 import ../rules/geometry { point }
 import ../rules/kitchen { floor, height, width }
 import ../rules/routes { Route }
-import ./pen { Pen, at, box, circle, fill, line, oval, paper, scatter }
+import ./sketch { Pen, at, box, circle, fill, line, oval, paper, scatter }
 
 const faded = "#8fb5b3"
 const lamp = point(1990.0, 96.0)

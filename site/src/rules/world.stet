@@ -10,6 +10,7 @@ pub data World {
   spray: Spray = Spray(),
   wet_stains: List<Stain> = [],
   age: Int = 0,
+  is_cap_open: Bool = false,
 }
 
 pub fn World.new(route: Route) -> World { World { flight: Flight.new(route) } }
@@ -24,6 +25,7 @@ pub fn World.advance(edit self, controls: Controls) -> Report {
 
   @wet_stains.append(@spray.advance())
   @age += 1
+  @is_cap_open = controls.is_cap_open
   report
 }
 

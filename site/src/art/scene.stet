@@ -1,0 +1,60 @@
+// One frame: the mural, and everything that moves in front of it.
+import browser
+import ../rules/camera { Camera }
+import ../rules/geometry { Point, point }
+import ../rules/kitchen { Prop }
+import ../rules/ticks { tick_seconds }
+import ../rules/world { World }
+import ./mess
+import ./sketch { Pen, dot, fill, ink, oval, pen_of }
+import ./rocket
+
+// A denser screen than this would cost more than anyone could see.
+const most_pixel_ratio = 2.0
+
+pub fn draw(canvas: HTMLCanvasElement, mural: HTMLCanvasElement, world: World, camera: Camera) {
+  screen = point(F64(canvas.client_width), F64(canvas.client_height))
+  if screen.x < 1.0 or screen.y < 1.0 { return }
+  pen = cleared(canvas, screen)
+  framing = camera.framing(screen)
+  pen.save()
+  pen.translate(framing.offset.x, framing.offset.y)
+  pen.scale(framing.scale, framing.scale)
+  pen.draw_image(mural, 0, 0, kitchen.width, kitchen.height)
+  draw_world(pen, world)
+  pen.restore()
+}
+
+// Fits the canvas to its box, and returns a pen that measures in the page's pixels.
+fn cleared(canvas: HTMLCanvasElement, screen: Point) -> Pen {
+  ratio = min(window.device_pixel_ratio, most_pixel_ratio)
+  (width, height) = ((screen.x * ratio).to_int_clamped(), (screen.y * ratio).to_int_clamped())
+  if (canvas.width, canvas.height) != (width, height) {
+    canvas.width = width
+    canvas.height = height
+  }
+
+  pen = pen_of(canvas)
+  pen.set_transform(ratio, 0, 0, ratio, 0, 0)
+  pen.fill_style = ink
+  pen.fill_rect(0, 0, screen.x, screen.y)
+  pen
+}
+
+pub fn draw_world(pen: Pen, world: World) {
+  seconds = F64(world.age) * tick_seconds
+  cat_eyes(pen, world.flight.bottle.body.position)
+  mess.draw_spray(pen, world.spray)
+  rocket.draw(pen, world.flight.bottle, world.is_cap_open, seconds)
+}
+
+// The cat watches the bottle, and its pupils widen as that comes near.
+fn cat_eyes(pen: Pen, watched: Point) {
+  for across in [21.0, 49.0] {
+    eye = point(Prop.cat.bounds.left + across, Prop.cat.bounds.top + 34.0)
+    pupil = eye + (watched - eye).normalize_or_zero() * 3.0
+    alarm = (1.0 - (watched - eye).length() / 600.0).clamp(0.0, 1.0)
+    dot(pen, eye, 8.5, "#e9f07a")
+    fill(pen, oval(pupil.x, pupil.y, 2.0 + alarm * 3.5, 5.5), ink)
+  }
+}

@@ -1,0 +1,40 @@
+// Which part of the kitchen is on the screen.
+import ./geometry { Point, point }
+import ./kitchen
+
+// A close-up shows about this much of the kitchen, unless that would make the bottle too small.
+const close_area = 1400.0 * 760.0
+const smallest_close_scale = 0.6
+
+// `closeness` is 0 when the whole kitchen shows, and 1 in a close-up of `focus`.
+pub data Camera { focus: Point, closeness: F64 }
+
+// A place in the kitchen is drawn at `place * scale + offset`.
+pub data Framing { scale: F64, offset: Point, screen: Point }
+
+pub fn Camera.ease_toward(edit self, wanted: Camera, seconds: F64) {
+  @focus = @focus.mix(wanted.focus, 1.0 - (-4.0 * seconds).exp())
+  @closeness += (wanted.closeness - @closeness) * (1.0 - (-2.5 * seconds).exp())
+}
+
+pub fn Camera.framing(self, screen: Point) -> Framing {
+  (across, down) = (screen.x / kitchen.width, screen.y / kitchen.height)
+  far = min(across, down)
+  close =
+    max(max(across, down), max((screen.x * screen.y / close_area).sqrt(), smallest_close_scale))
+  scale = far + (close - far) * @closeness
+  offset = point(
+    offset_along(screen.x, kitchen.width * scale, @focus.x * scale),
+    offset_along(screen.y, kitchen.height * scale, @focus.y * scale),
+  )
+
+  Framing { scale, offset, screen }
+}
+
+// Centers the focus, but never looks past a wall if there's enough kitchen to fill the screen.
+fn offset_along(screen: F64, picture: F64, focus: F64) -> F64 {
+  if picture <= screen { return (screen - picture) / 2.0 }
+  (screen / 2.0 - focus).clamp(screen - picture, 0.0)
+}
+
+pub fn Framing.on_screen(self, place: Point) -> Point { place * @scale + @offset }
