@@ -1,6 +1,23 @@
 @import "stet/look";
 
-/* The build works out the page's colors from this one. `stet doc PAGE-PARTS.look` has the other settings, and the classes. */
-@palette { color: #2a5bd7 }
+@palette { color: #ffd21f; gray: warm }
 
-canvas { display: block; width: 100%; height: 100dvh }
+:root {
+  --ink: #2c2a3d;
+  --paper: #fffaf0;
+  --pale: #c9c6de;
+  --lemon: #ffd21f;
+  --coral: #f08a76;
+  --radius: 0.8rem;
+  --font-sans: ui-rounded, "Trebuchet MS", "DejaVu Sans", sans-serif;
+  --font-heading: var(--font-sans);
+}
+
+body { margin: 0; background: var(--ink) }
+
+main { display: flex; flex-direction: column; height: 100dvh; overflow: hidden; color: var(--ink) }
+
+.stage { position: relative; flex: 1; min-width: 0; min-height: 0 }
+.stage canvas { position: absolute; inset: 0; width: 100%; height: 100%; outline: none }
+
+.bar { display: flex; gap: 0.8rem; align-items: center; padding: 0.7rem 1rem; color: var(--paper) }

@@ -1,9 +1,36 @@
-import test_tabs { css, open_tab, wait }
+import test_tabs { css, wait }
+import ./playing { hold, open_game, reading, waggle }
 
-test "the bottle is drawn on the counter, full of lemonade" with test_tabs {
-  tab = open_tab("/")
-  tab.resize(1400, 760)
-  wait(50ms)
-  color = tab.color_at(css("canvas"), 430.0, 436.0)
-  expect color.r > 240 and color.g > 200 and color.b < 200
+with test_tabs
+
+test "a flight begins with a full bottle, and the clock waits for the first key" {
+  tab = open_game()
+  wait(1s)
+  expect tab.texts(css(".dashboard dt"))
+    == ["Pressure", "Lemonade", "Fizz left", "Coasters", "Spills", "Time"]
+  expect tab.texts(css(".dashboard dd:not(.track)"))
+    == ["0.3 bar", "400 ml", "99%", "0 of 3", "0", "0:00.0"]
+  hold(tab, "left", 2050ms)
+  expect reading(tab, "Time") == "0:02.0"
+}
+
+test "waggling turns fizz into pressure, and spends no drink" {
+  tab = open_game()
+  expect tab.count(css(".gauge.weak")) == 1
+  waggle(tab, 8)
+
+  // Four bars in 100 ml take 400,000 of lemonade's 1,600,000 units of gas.
+  expect [reading(tab, "Pressure"), reading(tab, "Fizz left")] == ["4.0 bar", "75%"]
+  expect reading(tab, "Lemonade") == "400 ml" and tab.count(css(".gauge.weak")) == 0
+}
+
+test "lifting the cap spends both pressure and drink, until it's let go" {
+  tab = open_game()
+  waggle(tab, 8)
+  wait(1s)
+  hold(tab, each("space", "up", "w"), 500ms)
+  wait(500ms)
+
+  // Sixty ticks at about 360 microliters leave 378 ml, and 400,000 units in 122 ml are 3.2 bars.
+  expect [reading(tab, "Lemonade"), reading(tab, "Pressure")] == ["379 ml", "3.2 bar"]
 }

@@ -2,9 +2,9 @@
 import browser
 import ./art/mural
 import ./art/scene
+import ./input
 import ./rules/camera { Camera }
 import ./rules/geometry { point }
-import ./rules/pilot { Pilot }
 import ./rules/routes { Route }
 import ./rules/ticks { tick_seconds }
 import ./rules/world { World }
@@ -13,7 +13,6 @@ import ./rules/world { World }
 const longest_frame_seconds = 0.1
 
 pub var world = World.new(:breakfast)
-var pilot = Pilot()
 var camera = Camera { focus: point(430.0, 900.0), closeness: 1.0 }
 
 // Time that has passed, but is less than a whole tick.
@@ -36,7 +35,7 @@ fn pass_time(seconds: F64) {
   @spare_seconds += seconds
   while @spare_seconds >= tick_seconds {
     @spare_seconds -= tick_seconds
-    _ = @world.advance(@pilot.steer(@world.flight))
+    _ = @world.advance(input.keys.controls())
   }
 
   @camera.ease_toward(wanted_camera(), seconds)

@@ -1,0 +1,23 @@
+// The keys and fingers that are down now.
+import ./rules/keys { Control, Keys, control_for }
+
+pub var keys = Keys()
+
+pub fn press(holder: Str, control: Control) { @keys.press(holder, control) }
+pub fn release(holder: Str) { @keys.release(holder) }
+pub fn release_all() { @keys = Keys() }
+
+pub fn press_key(event: KeyEvent) {
+  control = control_for(event.code) else return
+  if event.ctrl or event.meta or event.alt { return }
+  event.prevent_default()
+  press(event.code, control)
+}
+
+// A key that's let go in another window is never reported.
+task release_on_blur {
+  loop {
+    await Window.wait_for(["blur"])
+    release_all()
+  }
+}
