@@ -15,7 +15,7 @@
 
 body { margin: 0; background: var(--ink) }
 
-main { display: flex; flex-direction: column; height: 100dvh; overflow: hidden; color: var(--ink) }
+main { display: flex; flex-direction: column; height: 100dvh; overflow: hidden; background: var(--ink) }
 
 .stage { position: relative; flex: 1; min-width: 0; min-height: 0 }
 .stage canvas { position: absolute; inset: 0; width: 100%; height: 100%; outline: none }

@@ -13,7 +13,7 @@ import ./rules/world { World }
 const longest_frame_seconds = 0.1
 
 pub var world = World.new(:breakfast)
-var camera = Camera { focus: point(430.0, 900.0), closeness: 1.0 }
+var camera = Camera { focus: point(430.0, 900.0), closeness: 0.0 }
 
 // Time that has passed, but is less than a whole tick.
 var spare_seconds = 0.0
@@ -41,9 +41,9 @@ fn pass_time(seconds: F64) {
   @camera.ease_toward(wanted_camera(), seconds)
 }
 
-// The camera looks a little ahead of the bottle.
+// The camera looks a little ahead of the bottle. Before and after a flight it shows the whole room.
 fn wanted_camera() -> Camera {
   body = @world.flight.bottle.body
-  is_close = @world.flight.stage != :finished
+  is_close = @world.flight.stage is not (:ready | :finished)
   Camera { focus: body.position + body.velocity * 0.5, closeness: if is_close { 1.0 } else { 0.0 } }
 }

@@ -23,6 +23,12 @@ pub fn draw(pen: Pen) {
   line(pen, "M0 {floor}H{kitchen.width}", ink, 3.5)
 }
 
+// This goes over the stains, so that no amount of mess can hide the edge of a shelf.
+pub fn outline_shelves(pen: Pen) {
+  for shelf in kitchen.shelves { line(pen, box_of(shelf, radius: 4.0), ink, 3.5) }
+  line(pen, box_of(kitchen.sill, radius: 5.0), ink, 3.5)
+}
+
 fn shadow(pen: Pen, solid: Rect) {
   fill(
     pen,

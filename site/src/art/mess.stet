@@ -43,7 +43,7 @@ pub fn draw_stain(pen: Pen, stain: Stain) {
 
 // A faint film joins the stains into a trail, and specks fly on ahead of each one.
 fn splash(pen: Pen, stain: Stain) {
-  pen.global_alpha = 0.09
+  pen.global_alpha = 0.055
   dot(pen, stain.position, 18.0 + stain.radius, color_of(stain.drink))
   pen.global_alpha = 0.8
   seed = (stain.position.x * 7.0).to_int_clamped()

@@ -5,6 +5,10 @@ import ../rules/geometry { Point, point }
 import ../rules/kitchen { Prop }
 import ../rules/ticks { tick_seconds }
 import ../rules/world { World }
+import ./coasters
+import ./drafts
+import ./furniture
+import ./halo
 import ./mess
 import ./sketch { Pen, dot, fill, ink, oval, pen_of }
 import ./rocket
@@ -22,7 +26,9 @@ pub fn draw(canvas: HTMLCanvasElement, mural: HTMLCanvasElement, world: World, c
   pen.scale(framing.scale, framing.scale)
   pen.draw_image(mural, 0, 0, kitchen.width, kitchen.height)
   draw_world(pen, world)
+  halo.draw(pen, world.flight)
   pen.restore()
+  coasters.draw_pointers(pen, world.flight, framing)
 }
 
 // Fits the canvas to its box, and returns a pen that measures in the page's pixels.
@@ -43,7 +49,10 @@ fn cleared(canvas: HTMLCanvasElement, screen: Point) -> Pen {
 
 pub fn draw_world(pen: Pen, world: World) {
   seconds = F64(world.age) * tick_seconds
+  furniture.outline_shelves(pen)
   cat_eyes(pen, world.flight.bottle.body.position)
+  drafts.draw(pen, world.flight.route, seconds)
+  coasters.draw(pen, world.flight, seconds)
   mess.draw_spray(pen, world.spray)
   rocket.draw(pen, world.flight.bottle, world.is_cap_open, seconds)
 }
