@@ -3,7 +3,7 @@ import ./geometry { Point, Rect, point, turned, wrapped }
 import ./kitchen
 import ./ticks { tick_seconds }
 
-pub const gravity = 300.0
+pub const gravity = 250.0
 const air_drag = 0.55
 const friction = 0.9
 const bounce = 0.2

@@ -19,8 +19,8 @@ test "a bottle that's dropped a little crooked lands on its legs" {
   var body = Body { position: point(430.0, 838.0), tilt: 0.2 }
   expect not body.is_at_rest()
 
-  // With no air, a fall of 94 would end at 237 a second.
-  expect 190.0 < leave(edit body, 4) < 237.0
+  // With no air, a fall of 94 would end at 217 a second.
+  expect 170.0 < leave(edit body, 4) < 217.0
   expect body.is_at_rest() and body.tilt.abs() < 0.01
 }
 

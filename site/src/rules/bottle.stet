@@ -24,7 +24,7 @@ const response_on_ground = 30.0
 const lean = 0.3
 
 const slosh_torque = 11.0
-const push_per_thrust = 0.034
+const push_per_thrust = 0.026
 
 // The weight of an empty bottle, where a full one's is 1.
 const empty_weight = 0.6

@@ -64,7 +64,7 @@ test "the jet pushes the bottle the way that it points" {
   var bottle = primed(:lemonade)
   bottle.body = Body { position: point(430.0, 600.0), tilt: 0.3 }
   hold(edit bottle, open_cap, 30)
-  expect bottle.body.velocity.x > 40.0 and bottle.body.velocity.y < -80.0
+  expect bottle.body.velocity.x > 40.0 and bottle.body.velocity.y < -65.0
 }
 
 test "the bottle lifts off just above the pressure that the gauge marks, and not below it" {

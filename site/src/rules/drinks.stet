@@ -10,7 +10,7 @@ pub table Drink | title: Str | gas: Gas | liveliness: Liveliness | top_pressure:
   cherryade      | "Cherryade"      | 1_300_000 | 70 | 4400 | 1.5
   ginger_beer    | "Ginger beer"    | 2_400_000 | 26 | 6000 | 2.0
   cream_soda     | "Cream soda"     | 1_900_000 | 17 | 3600 | 6.0
-  limeade        | "Limeade"        | 750_000   | 36 | 3200 | 2.2
+  limeade        | "Limeade"        | 850_000   | 36 | 3200 | 2.2
   blue_raspberry | "Blue raspberry" | 2_000_000 | 45 | 4800 | 0.7
 }
 

@@ -5,7 +5,7 @@ import ./contents { Contents, Jet }
 import ./routes { Coaster, Route, coaster_radius }
 
 // A bump that's faster than this bursts the bottle.
-pub const bursting_speed = 340.0
+pub const bursting_speed = 300.0
 
 // About six degrees.
 pub const upright_tilt = 0.1

@@ -81,7 +81,7 @@ test "a hard landing bursts the bottle, and a new one is set out on the last coa
 }
 
 test "a landing just under the bursting speed is survived" {
-  var flight = dropped(above_the_sill, speed: 320.0)
+  var flight = dropped(above_the_sill, speed: 285.0)
   expect events_of(edit flight, 600) == [:landed]
 }
 

@@ -8,8 +8,8 @@ pub const coaster_radius = 62.0
 pub data Coaster { ground: Point, drink: Drink, place: Text }
 
 pub table Draft | area: Rect                         | push: Point {
-  steam         | rect(1185.0, 570.0, 1365.0, 915.0) | point(0.0, -230.0)
-  breeze        | rect(600.0, 420.0, 1200.0, 800.0)  | point(110.0, 0.0)
+  steam         | rect(1185.0, 570.0, 1365.0, 915.0) | point(0.0, -170.0)
+  breeze        | rect(600.0, 420.0, 1200.0, 800.0)  | point(90.0, 0.0)
 }
 
 pub table Route | title: Str       | summary: Str                                   | par_seconds: Int {

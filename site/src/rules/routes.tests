@@ -17,6 +17,6 @@ test "each coaster lies on something solid, with room for the bottle above it" (
 
 test "steam lifts at teatime, the window blows at midnight, and breakfast is still" {
   (over_the_pot, by_the_window) = (point(1275.0, 800.0), point(800.0, 600.0))
-  expect Route.all.map(route => route.wind_at(over_the_pot).y) == [0.0, -230.0, 0.0]
-  expect Route.all.map(route => route.wind_at(by_the_window).x) == [0.0, 0.0, 110.0]
+  expect Route.all.map(route => route.wind_at(over_the_pot).y) == [0.0, -170.0, 0.0]
+  expect Route.all.map(route => route.wind_at(by_the_window).x) == [0.0, 0.0, 90.0]
 }
