@@ -21,3 +21,20 @@ main { display: flex; flex-direction: column; height: 100dvh; overflow: hidden; 
 .stage canvas { position: absolute; inset: 0; width: 100%; height: 100%; outline: none }
 
 .bar { display: flex; gap: 0.8rem; align-items: center; padding: 0.7rem 1rem; color: var(--paper) }
+
+.coach {
+  position: absolute;
+  inset: auto 0.8rem 0.8rem;
+  width: fit-content;
+  margin: 0 auto;
+  padding: 0.45rem 1.1rem;
+  border-radius: 1.2rem;
+  background: #2c2a3de0;
+  color: var(--paper);
+  font-size: 1.05rem;
+  font-weight: 700;
+  text-align: center;
+  pointer-events: none;
+}
+
+.coach.silent { opacity: 0 }

@@ -1,4 +1,4 @@
-import test_tabs { css, wait }
+import test_tabs { becomes_true, css, wait }
 import ./playing { hold, open_game, reading, waggle }
 
 with test_tabs
@@ -25,6 +25,7 @@ test "waggling turns fizz into pressure, and spends no drink" {
 }
 
 test "lifting the cap spends both pressure and drink, until it's let go" {
+  set_time_limit(120s)
   tab = open_game()
   waggle(tab, 8)
   wait(1s)
@@ -33,4 +34,21 @@ test "lifting the cap spends both pressure and drink, until it's let go" {
 
   // Sixty ticks at about 360 microliters leave 378 ml, and 400,000 units in 122 ml are 3.2 bars.
   expect [reading(tab, "Lemonade"), reading(tab, "Pressure")] == ["379 ml", "3.2 bar"]
+}
+
+test "the coach leads a beginner from waggling to a splat, and on to a new bottle" {
+  set_time_limit(120s)
+  tab = open_game()
+  expect tab.is_visible("Waggle ← and → to shake up some pressure.")
+  waggle(tab, 8)
+  wait(1s)
+  expect tab.is_visible("Lift the cap with Space. Short bursts are best.")
+  hold(tab, "space", 1s)
+  expect tab.is_visible("Come down gently on a bubbling coaster.")
+  hold(tab, "space", 1s)
+  splat = "Splat! That was too fast. A new bottle is coming to the counter."
+  expect becomes_true(6s, () => tab.is_visible(splat))
+  expect [reading(tab, "Lemonade"), reading(tab, "Spills")] == ["0 ml", "1"]
+  wait(2s)
+  expect [reading(tab, "Lemonade"), reading(tab, "Spills")] == ["400 ml", "1"]
 }

@@ -18,7 +18,8 @@ const stranding_ticks = 300
 const mopping_ticks = 170
 
 // The clock doesn't start until the first key is pressed, so a flight begins as `ready`.
-pub type Stage = ready | flying | spilled(ticks_left: Int) | finished
+pub type Stage = ready | flying | spilled(mishap: Mishap, ticks_left: Int) | finished
+pub type Mishap = burst | ran_flat | gave_up
 
 // `burst` carries the liquid that the bottle still held.
 pub type Event = landed | refilled | burst(liquid: Int) | ran_flat | replaced
@@ -100,7 +101,7 @@ pub fn Flight.advance(edit self, controls: Controls) -> Report {
   }
 
   // A new bottle is only set out after a spill, and never at a coaster that wasn't earned.
-  claim if result.event == :replaced { old @stage is :spilled(_) }
+  claim if result.event == :replaced { old @stage is :spilled(_, _) }
   claim is_poured(result) or @home == old @home
   claim if old @stage == :finished { identical(self, old self) }
 
@@ -108,7 +109,7 @@ pub fn Flight.advance(edit self, controls: Controls) -> Report {
   match @stage {
     :ready | :finished => Report {}
     :flying => @fly(controls)
-    :spilled(ticks_left) => @mop_up(ticks_left)
+    :spilled(mishap, ticks_left) => @mop_up(mishap, ticks_left)
   }
 }
 
@@ -128,13 +129,13 @@ fn Flight.judge(edit self, impact: F64) -> Event? {
   if impact > bursting_speed {
     liquid = @bottle.contents.liquid
     @bottle.contents.spill()
-    @give_up()
+    @abandon(:burst)
     return :burst(liquid)
   }
 
   if @resting_ticks >= landing_ticks and @coaster_pouring() is some(index) { return @land(index) }
   if @resting_ticks >= stranding_ticks and @bottle.is_spent() {
-    @give_up()
+    @abandon(:ran_flat)
     return :ran_flat
   }
 
@@ -153,24 +154,28 @@ fn Flight.land(edit self, index: Int) -> Event {
 }
 
 // Abandons this bottle, which counts as a spill. A new one follows, on the last coaster.
-pub fn Flight.give_up(edit self) {
+pub fn Flight.abandon(edit self, mishap: Mishap) {
   claim if old @stage == :flying {
-    identical(self, Flight { ..old self, stage: :spilled(mopping_ticks), spills: old @spills + 1 })
+    identical(self, Flight {
+      ..old self,
+      stage: :spilled(mishap, mopping_ticks),
+      spills: old @spills + 1,
+    })
   } else {
     identical(self, old self)
   }
 
   if @stage != :flying { return }
-  @stage = :spilled(mopping_ticks)
+  @stage = :spilled(mishap, mopping_ticks)
   @spills += 1
 }
 
-fn Flight.mop_up(edit self, ticks_left: Int) -> Report {
-  require @stage is :spilled(_)
+fn Flight.mop_up(edit self, mishap: Mishap, ticks_left: Int) -> Report {
+  require @stage is :spilled(_, _)
 
   @ticks += 1
   if ticks_left > 1 {
-    @stage = :spilled(ticks_left - 1)
+    @stage = :spilled(mishap, ticks_left - 1)
     return Report { impact: @bottle.advance(Controls {}).impact }
   }
 

@@ -10,6 +10,8 @@ pub fn dropped(position: Point, tilt: F64 = 0.0, speed: F64 = 0.0) -> Flight {
   flight
 }
 
+pub fn drain(edit flight: Flight) { flight.bottle.contents.spill() }
+
 pub fn events_of(edit flight: Flight, ticks: Int, controls: Controls = Controls {}) -> List<Event> {
   var events = List<Event>()
   for _ in 0..ticks {
@@ -87,17 +89,17 @@ test "a landing just under the bursting speed is survived" {
 
 test "a dry bottle is given up after it has lain still, unless it's on a coaster" {
   var stranded = dropped(point(1000.0, 920.0)), saved = dropped(above_the_sill)
-  stranded.bottle.contents.spill()
-  saved.bottle.contents.spill()
+  drain(edit stranded)
+  drain(edit saved)
   expect events_of(edit stranded, 900) == [:ran_flat, :replaced] and stranded.spills == 1
   expect events_of(edit saved, 900) == [:landed] and saved.spills == 0
 }
 
 test "giving up twice is one spill, and giving up before the start is none" {
   var flight = dropped(above_the_sill), unstarted = Flight.new(:breakfast)
-  flight.give_up()
-  flight.give_up()
-  unstarted.give_up()
+  flight.abandon(:gave_up)
+  flight.abandon(:gave_up)
+  unstarted.abandon(:gave_up)
   expect (flight.spills, unstarted.spills) == (1, 0)
   expect events_of(edit flight, 600) == [:replaced] and flight.landings() == 0
 }

@@ -42,7 +42,7 @@ pub fn Pilot.new() -> Pilot { Pilot {} }
 
 // The keys to hold for the next tick. The coasters are taken in the route's own order.
 pub fn Pilot.steer(edit self, flight: Flight) -> Controls {
-  if @hop != flight.visited.size or flight.stage is :spilled(_) {
+  if @hop != flight.visited.size or flight.stage is :spilled(_, _) {
     self = Pilot { hop: flight.visited.size }
   }
 

@@ -11,7 +11,7 @@ test "every route can be flown with the three keys, inside its par and without a
 test "the pilot carries on from the last coaster after a spill" {
   var flight = Flight.new(:breakfast), pilot = Pilot()
   for tick in 0..60 * 120 {
-    if tick == 1200 { flight.give_up() }
+    if tick == 1200 { flight.abandon(:gave_up) }
     _ = flight.advance(pilot.steer(flight))
   }
 

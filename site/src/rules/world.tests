@@ -33,7 +33,7 @@ test "whatever keys are mashed, the drink that leaves the bottle is the drink on
   expect world.spray.stuck == painted
 }
 
-test "holding the cap open all the way up bursts the bottle, and all its drink is on the kitchen" {
+test "holding the cap open until the pressure gives out bursts the bottle, and all its drink is on the kitchen" {
   var world = primed(:breakfast)
   while world.flight.spills == 0 and world.age < 2000 {
     _ = world.advance(Controls { is_cap_open: true })
