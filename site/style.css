@@ -38,3 +38,49 @@ main { display: flex; flex-direction: column; height: 100dvh; overflow: hidden; 
 }
 
 .coach.silent { opacity: 0 }
+
+.tool { width: 2.6rem; height: 2.6rem; padding: 0; border: 0; background: #494662; color: var(--paper) }
+.tool:hover { background: #5d5a7a }
+
+/* The menu and the results lie beside the kitchen, or under it on a phone. */
+main.with-panel { flex-direction: row-reverse }
+
+.panel {
+  display: flex;
+  flex-direction: column;
+  gap: 1.1rem;
+  justify-content: safe center;
+  width: 23.5rem;
+  padding: 1.2rem 1.7rem;
+  overflow-y: auto;
+  border-right: 4px solid var(--ink);
+  background: var(--paper);
+  color: var(--ink);
+}
+
+.panel > * { flex: none }
+.panel hgroup p { margin: 0; color: #5d5a73; line-height: 1.35 }
+
+.go {
+  height: auto;
+  padding: 0.65rem;
+  border: 3px solid var(--ink);
+  border-bottom-width: 6px;
+  background: var(--lemon);
+  color: var(--ink);
+  font-size: 1.25rem;
+  font-weight: 800;
+}
+
+.go:hover { background: #ffe066 }
+
+.choices { display: flex; gap: 0.5rem }
+.choices button { flex: 1; padding-inline: 0.4rem; border: 2px solid var(--ink); color: var(--ink); font-weight: 700 }
+
+.pause { display: grid; gap: 1rem; width: 26rem; border: 4px solid var(--ink); background: var(--paper); color: var(--ink) }
+.pause > * { margin: 0 }
+
+@media (width < 45rem) and (orientation: portrait) {
+  main.with-panel { flex-direction: column }
+  .panel { gap: 0.7rem; width: auto; max-height: 70dvh; padding: 1rem 1.2rem; border-top: 4px solid var(--ink); border-right: 0 }
+}

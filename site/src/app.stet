@@ -1,17 +1,58 @@
+// The page: a canvas, with a menu beside it or the gauges under it.
 import browser
+import icons { Icon }
+import ./commands
 import ./game
 import ./input
 import ./rules/coach
 import ./views/dashboard { Dashboard }
+import ./views/menu { Menu }
+import ./views/pause { Pause }
+
+fn press_key(event: KeyEvent) {
+  if game.screen != :playing { return }
+  input.press_key(event)
+  commands.press_key(event)
+}
 
 view Page() {
+  live is_in_flight = game.screen != :menu
+
+  <main
+    class="light"
+    class.with-panel={not @is_in_flight}
+    on.keydown={press_key(event)}
+    on.keyup={input.release(event.code)}
+  >
+    <div class="stage">
+      <canvas
+        id="kitchen"
+        tabindex="-1"
+        role="img"
+        aria-label="The kitchen"
+        on.mount={await game.run(element)}
+      ></canvas>
+      if @is_in_flight { <Coach/> }
+    </div>
+    match game.screen {
+      :menu => <Menu/>
+      :playing | :paused => <Bar/>
+    }
+    if game.screen == :paused { <Pause/> }
+  </main>
+}
+
+view Coach() {
   live advice = coach.advice(game.world.flight, game.world.is_cap_open)
 
-  <main class="light" on.keydown={input.press_key(event)} on.keyup={input.release(event.code)}>
-    <div class="stage">
-      <canvas role="img" aria-label="The kitchen" on.mount={await game.run(element)}></canvas>
-      <p class="coach" class.silent={@advice.is_empty()} role="status">{@advice}</p>
-    </div>
-    <div class="bar"><Dashboard flight={game.world.flight}/></div>
-  </main>
+  <p class="coach" class.silent={@advice.is_empty()} role="status">{@advice}</p>
+}
+
+view Bar() {
+  <div class="bar">
+    <Dashboard flight={game.world.flight}/>
+    <button class="tool" aria-label="Pause" on.click={game.pause()}>
+      <Icon name={icons.pause}/>
+    </button>
+  </div>
 }

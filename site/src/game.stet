@@ -4,41 +4,99 @@ import ./art/mural
 import ./art/scene
 import ./input
 import ./rules/camera { Camera }
-import ./rules/geometry { point }
+import ./rules/pilot { Pilot }
 import ./rules/routes { Route }
-import ./rules/ticks { tick_seconds }
+import ./rules/ticks { ticks_per_second }
 import ./rules/world { World }
 
 // A hidden tab gets no frames, so a longer gap between two than this counts as this.
-const longest_frame_seconds = 0.1
+const longest_frame_ms = 100.0
 
+// How long the autopilot admires its mess before it starts again.
+const encore_ticks = 5 * ticks_per_second
+
+// Behind the menu, the autopilot flies the route that's chosen.
+pub type Screen = menu | playing | paused
+
+pub var screen = Screen.menu
 pub var world = World.new(:breakfast)
-var camera = Camera { focus: point(430.0, 900.0), closeness: 0.0 }
+pub live route = @world.flight.route
 
-// Time that has passed, but is less than a whole tick.
-var spare_seconds = 0.0
+var pilot = Pilot()
+var camera = Camera { focus: World.new(:breakfast).flight.bottle.body.position, closeness: 1.0 }
+var picture = mural.new_canvas()
+var is_picture_stale = true
 
-pub fn run(canvas: HTMLCanvasElement) {
-  picture = mural.new_canvas()
-  var last_frame = await Window.next_frame()
-  mural.draw_clean(picture, @world.flight.route)
+// Time that has passed but is less than a whole tick, in thousandths of a tick.
+var spare_time = 0
+
+pub fn show_menu(chosen: Route) { begin(chosen, :menu) }
+
+pub fn play(chosen: Route) {
+  begin(chosen, :playing)
+  @camera.closeness = 0.0
+  Window.focus("kitchen")
+}
+
+fn begin(chosen: Route, next_screen: Screen) {
+  @screen = next_screen
+  @world = World.new(chosen)
+  @pilot = Pilot()
+  @is_picture_stale = true
+  @spare_time = 0
+  input.release_all()
+}
+
+pub fn pause() {
+  if @screen == :playing { @screen = :paused }
+  input.release_all()
+}
+
+pub fn resume() {
+  if @screen == :paused { @screen = :playing }
+}
+
+pub fn give_up() { @world.flight.abandon(:gave_up) }
+
+// Nobody is flying once another window has the keyboard, and a key that's let go there is never
+// reported.
+task pause_on_blur {
   loop {
-    now = await Window.next_frame()
-    pass_time(min((now - last_frame) / 1000.0, longest_frame_seconds))
-    last_frame = now
-    mural.add_stains(picture, @world.take_stains())
-    scene.draw(canvas, picture, @world, @camera)
+    await Window.wait_for(["blur"])
+    pause()
   }
 }
 
-fn pass_time(seconds: F64) {
-  @spare_seconds += seconds
-  while @spare_seconds >= tick_seconds {
-    @spare_seconds -= tick_seconds
-    _ = @world.advance(input.keys.controls())
+pub fn run(canvas: HTMLCanvasElement) {
+  var last_frame = await Window.next_frame()
+  loop {
+    paint_picture()
+    scene.draw(canvas, @picture, @world, @camera)
+    now = await Window.next_frame()
+    if @screen != :paused { pass_time(min(now - last_frame, longest_frame_ms)) }
+    last_frame = now
+  }
+}
+
+fn paint_picture() {
+  if @is_picture_stale { mural.draw_clean(@picture, @route) }
+  @is_picture_stale = false
+  mural.add_stains(@picture, @world.take_stains())
+}
+
+fn pass_time(ms: F64) {
+  @spare_time += (ms * F64(ticks_per_second)).round().to_int_clamped()
+  while @spare_time >= 1000 {
+    @spare_time -= 1000
+    if @screen == :menu { demonstrate() } else { _ = @world.advance(input.keys.controls()) }
   }
 
-  @camera.ease_toward(wanted_camera(), seconds)
+  @camera.ease_toward(wanted_camera(), ms / 1000.0)
+}
+
+fn demonstrate() {
+  _ = @world.advance(@pilot.steer(@world.flight))
+  if @world.age > @world.flight.ticks + encore_ticks { show_menu(@route) }
 }
 
 // The camera looks a little ahead of the bottle. Before and after a flight it shows the whole room.

@@ -13,11 +13,3 @@ pub fn press_key(event: KeyEvent) {
   event.prevent_default()
   press(event.code, control)
 }
-
-// A key that's let go in another window is never reported.
-task release_on_blur {
-  loop {
-    await Window.wait_for(["blur"])
-    release_all()
-  }
-}

@@ -2,9 +2,16 @@
 import test_tabs { BrowserTab, css, open_tab, wait }
 
 // At this rate a frame is six ticks.
-pub fn open_game() -> BrowserTab {
+pub fn open_menu() -> BrowserTab {
   tab = open_tab("/")
   tab.set_frame_rate(20)
+  wait(100ms)
+  tab
+}
+
+pub fn open_game() -> BrowserTab {
+  tab = open_menu()
+  tab.click("Fly!")
   wait(100ms)
   tab
 }

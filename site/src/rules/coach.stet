@@ -22,7 +22,7 @@ fn in_flight(flight: Flight, is_cap_open: Bool) -> Text {
   if flight.coaster_pouring() is not none {
     if is_cap_open { "Shut the cap to be refilled." } else { "Hold still…" }
   } else if bottle.is_spent() and not is_on_coaster {
-    "There's nothing left to fly on."
+    "There's nothing left to fly on. R brings a new bottle."
   } else if is_cap_open and bottle.phase_at_nozzle() == :gas {
     "Only gas! The drink has to lie against the nozzle."
   } else if body.is_supported() and body.is_toppled() {

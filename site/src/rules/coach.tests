@@ -28,5 +28,5 @@ test "in the air, the coach explains a sigh, low pressure and an empty bottle" {
   expect advice(flight, true) == "Only gas! The drink has to lie against the nozzle."
   expect advice(flight, false) == "The pressure is low. Waggle!"
   drain(edit flight)
-  expect advice(flight, false) == "There's nothing left to fly on."
+  expect advice(flight, false) == "There's nothing left to fly on. R brings a new bottle."
 }

@@ -1,0 +1,20 @@
+// The keys that don't fly the bottle.
+import widgets/shortcuts { Command }
+import ./game
+
+pub type Action = pause | give_up
+
+pub const in_flight: List<Command<Action>> = [
+  Command { id: :pause, label: "Pause", keys: "escape" },
+  Command { id: :give_up, label: "Take a new bottle, for one spill", keys: "r" },
+]
+
+var listener = shortcuts.Listener()
+
+pub fn press_key(event: KeyEvent) {
+  chosen = @listener.press(event, in_flight) else return
+  match chosen {
+    :pause => game.pause()
+    :give_up => game.give_up()
+  }
+}

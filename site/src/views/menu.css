@@ -1,0 +1,57 @@
+h1 {
+  margin: 0 0 0.5rem;
+  color: var(--lemon);
+  font-size: 2.9rem;
+  font-weight: 800;
+  line-height: 0.98;
+  letter-spacing: -0.01em;
+  text-shadow: 0 4px var(--ink);
+  paint-order: stroke;
+  -webkit-text-stroke: 7px var(--ink);
+}
+
+h1 small { display: block; color: var(--paper); font-size: 0.45em; line-height: 1.3 }
+
+.how { display: grid; gap: 0.5rem; margin: 0; padding: 0; list-style: none }
+.how li { display: grid; grid-template-columns: 4.4rem 1fr; gap: 0.8rem; align-items: center }
+.how p { margin: 0; font-size: 0.9rem; line-height: 1.3 }
+.how span { display: flex; gap: 0.3rem }
+
+.how kbd {
+  flex: 1;
+  padding: 0.25rem 0;
+  border: 2px solid var(--ink);
+  border-bottom-width: 4px;
+  border-radius: 0.5rem;
+  background: #fff;
+  color: var(--ink);
+  font: 700 0.85rem var(--font-sans);
+  text-align: center;
+}
+
+.coaster { flex: 1; height: 1.1rem; border: 2px solid var(--ink); border-radius: 50%; background: #ff8fcf; box-shadow: inset 0 0 0 3px #fff }
+
+.routes { display: grid; gap: 0.45rem }
+
+.route {
+  display: grid;
+  grid-template-columns: 1fr auto;
+  gap: 0.1rem 0.5rem;
+  align-items: center;
+  padding: 0.5rem 0.8rem;
+  border: 2px solid #e4dcc8;
+  border-radius: var(--radius);
+  text-align: start;
+}
+
+.route:hover { border-color: var(--ink) }
+.route[aria-pressed="true"] { border-color: var(--ink); background: #fff3bf }
+.route small { grid-column: 1 / -1; color: #5d5a73; font-size: 0.8rem }
+
+.drinks { display: flex; gap: 3px }
+.drinks i { width: 0.8rem; height: 0.8rem; border: 2px solid var(--ink); border-radius: 50% }
+
+@media (width < 45rem), (height < 40rem) {
+  h1 { font-size: 1.7rem; -webkit-text-stroke-width: 5px }
+  h1 small { display: inline; font-size: 0.7em }
+}

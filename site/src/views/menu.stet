@@ -1,0 +1,52 @@
+// The first screen: what the game is, how to fly, and the choice of route.
+import ../art/colors { color_of }
+import ../game
+import ../rules/routes { Route }
+
+pub view Menu() {
+  <section class="panel" aria-label="Menu">
+    <hgroup>
+      <h1><small>"The "</small>"Lemonade Lander"</h1>
+      <p>"Fly a soda bottle to every coaster in the kitchen. Someone else can mop."</p>
+    </hgroup>
+    <HowToFly/>
+    <div class="routes" role="group" aria-label="Route">
+      for route in Route.all { <RouteButton route={route}/> }
+    </div>
+    <button class="go" autofocus on.click={game.play(game.route)}>"Fly!"</button>
+  </section>
+}
+
+pub view HowToFly() {
+  <ul class="how">
+    <li>
+      <span><kbd>"←"</kbd><kbd>"→"</kbd></span>
+      <p><b>"Tilt"</b>" to steer, and "<b>"waggle"</b>" to build pressure."</p>
+    </li>
+    <li>
+      <span><kbd>"Space"</kbd></span>
+      <p><b>"Lift the cap."</b>" It spends both pressure and drink."</p>
+    </li>
+    <li>
+      <span><i class="coaster"></i></span>
+      <p><b>"Rest upright"</b>" on a coaster to land and refill."</p>
+    </li>
+  </ul>
+}
+
+view RouteButton(route: Route) {
+  <button
+    class="plain route"
+    aria-label={route.title}
+    aria-pressed={route == game.route}
+    on.click={if route != game.route { game.show_menu(route) }}
+  >
+    <b>{route.title}</b>
+    <span class="drinks">
+      for coaster in route.coasters() key coaster.drink {
+        <i style.background-color={color_of(coaster.drink)} title={coaster.drink.title}></i>
+      }
+    </span>
+    <small>{route.summary}</small>
+  </button>
+}
