@@ -24,7 +24,7 @@ main { display: flex; flex-direction: column; height: 100dvh; overflow: hidden; 
 
 .coach {
   position: absolute;
-  inset: auto 0.8rem 0.8rem;
+  inset: 0.8rem 0.8rem auto;
   width: fit-content;
   margin: 0 auto;
   padding: 0.45rem 1.1rem;

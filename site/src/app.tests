@@ -9,7 +9,7 @@ test "a flight begins with a full bottle, and the clock waits for the first key"
   expect tab.texts(css(".dashboard dt"))
     == ["Pressure", "Lemonade", "Fizz left", "Coasters", "Spills", "Time"]
   expect tab.texts(css(".dashboard dd:not(.track)"))
-    == ["0.3 bar", "400 ml", "99%", "0 of 3", "0", "0:00.0"]
+    == ["0.3 bar", "400 ml", "100%", "0 of 3", "0", "0:00.0"]
   hold(tab, "left", 2050ms)
   expect reading(tab, "Time") == "0:02.0"
 }
@@ -19,8 +19,8 @@ test "waggling turns fizz into pressure, and spends no drink" {
   expect tab.count(css(".gauge.weak")) == 1
   waggle(tab, 8)
 
-  // Four bars in 100 ml take 400,000 of lemonade's 1,600,000 units of gas.
-  expect [reading(tab, "Pressure"), reading(tab, "Fizz left")] == ["4.0 bar", "75%"]
+  // Four bars in 100 ml leave 1,200,000 of the 1,570,000 units that were dissolved.
+  expect [reading(tab, "Pressure"), reading(tab, "Fizz left")] == ["4.0 bar", "77%"]
   expect reading(tab, "Lemonade") == "400 ml" and tab.count(css(".gauge.weak")) == 0
 }
 

@@ -52,7 +52,9 @@ fn tick_mark(pen: Pen) {
 // Points from the edge of the screen to each coaster that's out of sight and still to visit.
 pub fn draw_pointers(pen: Pen, flight: Flight, framing: Framing) {
   screen = rect(0.0, 0.0, framing.screen.x, framing.screen.y)
-  inside = rect(34.0, 34.0, max(screen.right - 34.0, 34.0), max(screen.bottom - 34.0, 34.0))
+
+  // The wide margin at the top leaves room for the coach's advice.
+  inside = rect(34.0, 92.0, max(screen.right - 34.0, 34.0), max(screen.bottom - 34.0, 92.0))
   for index, coaster in flight.route.coasters() {
     target = framing.on_screen(coaster.ground)
     if flight.visited.has(index) or screen.contains(target) { continue }

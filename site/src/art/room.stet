@@ -107,8 +107,8 @@ fn lampshade(pen: Pen) {
 pub fn light(pen: Pen, route: Route) {
   (source, near, far) = match route {
     :breakfast => (point(760.0, 600.0), "#ffffff", "#eef0fa")
-    :teatime => (point(760.0, 600.0), "#ffe9c4", "#f0bfa8")
-    :midnight => (lamp, "#e6d3b0", "#4a5596")
+    :teatime => (point(760.0, 600.0), "#fff8dc", "#ffdcd2")
+    :midnight => (lamp, "#f7e2cc", "#626cb8")
   }
 
   glow = pen.create_radial_gradient(source.x, source.y, 60, source.x, source.y, 1200)

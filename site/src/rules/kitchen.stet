@@ -45,6 +45,9 @@ const walls: List<Rect> = [
 
 const furniture: List<Rect> = [counter, hood, chimney, table_top, fridge, sill]
 
-pub const solids: List<Rect> = walls + furniture + shelves + Prop.all.map(prop => prop.bounds)
+// These have level tops, where drink can pool. The props are rounder than their bounds.
+pub const fixtures: List<Rect> = walls + furniture + shelves
+
+pub const solids: List<Rect> = fixtures + Prop.all.map(prop => prop.bounds)
 
 pub fn is_solid(place: Point) -> Bool { solids.any(solid => solid.contains(place)) }

@@ -100,7 +100,7 @@ fn Spray.stick(edit self, drop: Drop, position: Point) -> Stain {
   radius = F64(drop.liquid).sqrt().min_ignoring_nan(42.0) * (0.12 + 0.5 * @dice.float().powi(3))
   drip = if @dice.chance(0.14) { radius * @between(2.0, 9.0) } else { 0.0 }
   ground =
-    kitchen.solids.first_where(solid => solid.contains(position) and drop.position.y < solid.top)
+    kitchen.fixtures.first_where(solid => solid.contains(position) and drop.position.y < solid.top)
   Stain {
     position: match ground {
       some(solid) =>

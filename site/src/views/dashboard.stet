@@ -1,11 +1,12 @@
 // The gauges under the kitchen.
 import ../art/colors { color_of }
-import ../rules/contents { full_liquid }
+import ../rules/contents { Contents, full_liquid }
 import ../rules/flight { Flight }
 import ../rules/readouts
 
 pub view Dashboard(flight: Flight) {
   contents = flight.bottle.contents
+  fresh_fizz = Contents.fresh(contents.drink).dissolved
   top_pressure = F64(contents.drink.top_pressure)
 
   <dl class="dashboard" style.--drink={color_of(contents.drink)}>
@@ -22,8 +23,8 @@ pub view Dashboard(flight: Flight) {
     />
     <Gauge
       name="Fizz left"
-      reading={readouts.percent(contents.dissolved, contents.drink.gas)}
-      level={F64(contents.dissolved) / F64(contents.drink.gas)}
+      reading={readouts.percent(contents.dissolved, fresh_fizz)}
+      level={F64(contents.dissolved) / F64(fresh_fizz)}
     />
     <div class="figure">
       <dt>"Coasters"</dt><dd>"{flight.landings()} of {flight.landings_needed()}"</dd>

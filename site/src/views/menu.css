@@ -10,7 +10,7 @@ h1 {
   -webkit-text-stroke: 7px var(--ink);
 }
 
-h1 small { display: block; color: var(--paper); font-size: 0.45em; line-height: 1.3 }
+h1 small { display: block; color: var(--ink); font-size: 0.45em; line-height: 1.3; text-shadow: none; -webkit-text-stroke: 0 }
 
 .how { display: grid; gap: 0.5rem; margin: 0; padding: 0; list-style: none }
 .how li { display: grid; grid-template-columns: 4.4rem 1fr; gap: 0.8rem; align-items: center }
