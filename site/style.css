@@ -75,7 +75,7 @@ main.with-panel { flex-direction: row-reverse }
 .go:hover { background: #ffe066 }
 
 .choices { display: flex; gap: 0.5rem }
-.choices button { flex: 1; padding-inline: 0.4rem; border: 2px solid var(--ink); color: var(--ink); font-weight: 700 }
+.choices button { flex: auto; background: #fff; padding-inline: 0.4rem; border: 2px solid var(--ink); color: var(--ink); font-weight: 700 }
 
 .pause { display: grid; gap: 1rem; width: 26rem; border: 4px solid var(--ink); background: var(--paper); color: var(--ink) }
 .pause > * { margin: 0 }

@@ -1,4 +1,4 @@
-// The page: a canvas, with a menu beside it or the gauges under it.
+// The page: a canvas, with the menu or the results beside it or the gauges under it.
 import browser
 import icons { Icon }
 import ./commands
@@ -8,6 +8,7 @@ import ./rules/coach
 import ./views/dashboard { Dashboard }
 import ./views/menu { Menu }
 import ./views/pause { Pause }
+import ./views/results { Results }
 
 fn press_key(event: KeyEvent) {
   if game.screen != :playing { return }
@@ -16,7 +17,7 @@ fn press_key(event: KeyEvent) {
 }
 
 view Page() {
-  live is_in_flight = game.screen != :menu
+  live is_in_flight = game.screen is :playing | :paused
 
   <main
     class="light"
@@ -36,6 +37,7 @@ view Page() {
     </div>
     match game.screen {
       :menu => <Menu/>
+      :results(score, is_record) => <Results score={score} is_record={is_record}/>
       :playing | :paused => <Bar/>
     }
     if game.screen == :paused { <Pause/> }

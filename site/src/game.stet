@@ -1,11 +1,15 @@
 // The game that's being played, and the loop that moves and draws it.
 import browser
+import storage
 import ./art/mural
 import ./art/scene
+import ./art/souvenir
 import ./input
 import ./rules/camera { Camera }
 import ./rules/pilot { Pilot }
+import ./rules/readouts
 import ./rules/routes { Route }
+import ./rules/scores { Records, Score }
 import ./rules/ticks { ticks_per_second }
 import ./rules/world { World }
 
@@ -16,11 +20,14 @@ const longest_frame_ms = 100.0
 const encore_ticks = 5 * ticks_per_second
 
 // Behind the menu, the autopilot flies the route that's chosen.
-pub type Screen = menu | playing | paused
+pub type Screen = menu | playing | paused | results(score: Score, is_record: Bool)
 
 pub var screen = Screen.menu
 pub var world = World.new(:breakfast)
 pub live route = @world.flight.route
+pub live records = @saved.value
+
+live saved = storage.slot("lemonade-lander", Records {})
 
 var pilot = Pilot()
 var camera = Camera { focus: World.new(:breakfast).flight.bottle.body.position, closeness: 1.0 }
@@ -88,10 +95,32 @@ fn pass_time(ms: F64) {
   @spare_time += (ms * F64(ticks_per_second)).round().to_int_clamped()
   while @spare_time >= 1000 {
     @spare_time -= 1000
-    if @screen == :menu { demonstrate() } else { _ = @world.advance(input.keys.controls()) }
+    if @screen == :menu { demonstrate() } else { fly() }
   }
 
   @camera.ease_toward(wanted_camera(), ms / 1000.0)
+}
+
+fn fly() {
+  report = @world.advance(input.keys.controls())
+  if report.event == :landed and @world.flight.stage == :finished { finish() }
+}
+
+fn finish() {
+  score = Score { route: @route, ticks: @world.flight.ticks, spills: @world.flight.spills }
+  @screen = :results(score, @saved.change(it => it.add(score)))
+  input.release_all()
+}
+
+pub action save_picture() {
+  skip if running
+
+  (time, mess) = (readouts.clock(@world.flight.ticks), readouts.milliliters(@world.spray.stuck))
+  caption = "The Lemonade Lander  ·  {@route.title} in {time}  ·  {mess} on the kitchen"
+  name = "lemonade-lander-{@route.name}.png"
+  png = await souvenir.draw(@picture, @world, caption).blob("image/png")
+    else panic("the browser couldn't make the picture")
+  Files.download(File([png], name, type: "image/png"))
 }
 
 fn demonstrate() {

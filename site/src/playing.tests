@@ -1,5 +1,9 @@
 // What the page tests share.
 import test_tabs { BrowserTab, css, open_tab, wait }
+import ./rules/bottle { Controls }
+import ./rules/pilot { Pilot, reaction_ticks }
+import ./rules/routes { Route }
+import ./rules/world { World }
 
 // At this rate a frame is six ticks.
 pub fn open_menu() -> BrowserTab {
@@ -38,8 +42,39 @@ pub fn reading(tab: BrowserTab, name: Str) -> Text {
 // The color at a place in the kitchen, while the whole of it is showing.
 pub fn kitchen_color(tab: BrowserTab, x: F64, y: F64) -> (Int, Int, Int) {
   canvas = tab.bounding_box(css("canvas"))
-  scale = min(canvas.width / 2400.0, canvas.height / 1350.0)
+  scale = min(canvas.width / 2500.0, canvas.height / 1450.0)
   across = canvas.width / 2.0 + (x - 1200.0) * scale
   color = tab.color_at(css("canvas"), across, canvas.height / 2.0 + (y - 675.0) * scale)
   (color.r, color.g, color.b)
+}
+
+// Presses and lets go of whichever keys differ.
+fn change_keys(tab: BrowserTab, from: Controls, to: Controls) {
+  for (key, was_down, is_down) in [
+    ("left", from.turn == :left, to.turn == :left),
+    ("right", from.turn == :right, to.turn == :right),
+    ("up", from.is_cap_open, to.is_cap_open),
+  ] {
+    if is_down and not was_down { tab.key_down(key) }
+    if was_down and not is_down { tab.key_up(key) }
+  }
+}
+
+// Flies the page by its keys, as the autopilot flies a world of its own, and returns that world.
+pub fn fly_whole_route(tab: BrowserTab, route: Route) -> World {
+  var world = World.new(route), pilot = Pilot(), held = Controls {}, frames = 0
+  while world.flight.stage != :finished {
+    controls = pilot.steer(world.flight)
+    if controls != held {
+      wait(50ms * replace(edit frames, 0))
+      change_keys(tab, held, controls)
+      held = controls
+    }
+
+    for _ in 0..reaction_ticks { _ = world.advance(controls) }
+    frames += 1
+  }
+
+  wait(50ms * frames)
+  world
 }

@@ -10,7 +10,7 @@ import ./drafts
 import ./furniture
 import ./halo
 import ./mess
-import ./sketch { Pen, dot, fill, ink, oval, pen_of }
+import ./sketch { Pen, box, dot, fill, ink, line, oval, paper, pen_of }
 import ./rocket
 
 // A denser screen than this would cost more than anyone could see.
@@ -24,6 +24,7 @@ pub fn draw(canvas: HTMLCanvasElement, mural: HTMLCanvasElement, world: World, c
   pen.save()
   pen.translate(framing.offset.x, framing.offset.y)
   pen.scale(framing.scale, framing.scale)
+  picture_frame(pen)
   pen.draw_image(mural, 0, 0, kitchen.width, kitchen.height)
   draw_world(pen, world)
   halo.draw(pen, world.flight)
@@ -45,6 +46,10 @@ fn cleared(canvas: HTMLCanvasElement, screen: Point) -> Pen {
   pen.fill_style = ink
   pen.fill_rect(0, 0, screen.x, screen.y)
   pen
+}
+
+fn picture_frame(pen: Pen) {
+  line(pen, box(0.0, 0.0, kitchen.width, kitchen.height), paper, 36.0)
 }
 
 pub fn draw_world(pen: Pen, world: World) {

@@ -6,6 +6,9 @@ import ./kitchen
 const close_area = 1400.0 * 760.0
 const smallest_close_scale = 0.6
 
+// From afar, there's this much room round the kitchen for a frame.
+const margin = 50.0
+
 // `closeness` is 0 when the whole kitchen shows, and 1 in a close-up of `focus`.
 pub data Camera { focus: Point, closeness: F64 }
 
@@ -19,7 +22,7 @@ pub fn Camera.ease_toward(edit self, wanted: Camera, seconds: F64) {
 
 pub fn Camera.framing(self, screen: Point) -> Framing {
   (across, down) = (screen.x / kitchen.width, screen.y / kitchen.height)
-  far = min(across, down)
+  far = min(screen.x / (kitchen.width + 2.0 * margin), screen.y / (kitchen.height + 2.0 * margin))
   close =
     max(max(across, down), max((screen.x * screen.y / close_area).sqrt(), smallest_close_scale))
   scale = far + (close - far) * @closeness

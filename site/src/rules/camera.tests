@@ -2,9 +2,9 @@ type Pixels = Int where 200 <= it <= 4000
 type Percent = Int where 0 <= it <= 100
 
 test "from afar, the whole kitchen fits and is centered" {
-  framing = Camera { focus: point(100.0, 100.0), closeness: 0.0 }.framing(point(1200.0, 875.0))
-  expect framing.on_screen(point(0.0, 0.0)) == point(0.0, 100.0)
-  expect framing.on_screen(point(2400.0, 1350.0)) == point(1200.0, 775.0)
+  framing = Camera { focus: point(100.0, 100.0), closeness: 0.0 }.framing(point(1250.0, 875.0))
+  expect framing.on_screen(point(0.0, 0.0)) == point(25.0, 100.0)
+  expect framing.on_screen(point(2400.0, 1350.0)) == point(1225.0, 775.0)
 }
 
 test "a close-up centers its focus" {

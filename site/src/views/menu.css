@@ -47,6 +47,7 @@ h1 small { display: block; color: var(--ink); font-size: 0.45em; line-height: 1.
 .route:hover { border-color: var(--ink) }
 .route[aria-pressed="true"] { border-color: var(--ink); background: #fff3bf }
 .route small { grid-column: 1 / -1; color: #5d5a73; font-size: 0.8rem }
+.route .best { display: flex; gap: 0.5rem; align-items: center; color: var(--ink); font-weight: 700 }
 
 .drinks { display: flex; gap: 3px }
 .drinks i { width: 0.8rem; height: 0.8rem; border: 2px solid var(--ink); border-radius: 50% }

@@ -1,7 +1,9 @@
 // The first screen: what the game is, how to fly, and the choice of route.
 import ../art/colors { color_of }
 import ../game
+import ../rules/readouts
 import ../rules/routes { Route }
+import ./lemons { Lemons }
 
 pub view Menu() {
   <section class="panel" aria-label="Menu">
@@ -48,5 +50,8 @@ view RouteButton(route: Route) {
       }
     </span>
     <small>{route.summary}</small>
+    if game.records.best_for(route) is some(best) {
+      <small class="best"><Lemons count={best.lemons}/>"Best {readouts.clock(best.ticks)}"</small>
+    }
   </button>
 }

@@ -1,0 +1,16 @@
+test "a lemon is lost for a spill, and another for reaching par" {
+  expect Score { route: :breakfast, ticks: 4799, spills: 0 }.lemons() == 3
+  expect Score { route: :breakfast, ticks: 4800, spills: 0 }.lemons() == 2
+  expect Score { route: :teatime, ticks: 4800, spills: 1 }.lemons() == 2
+  expect Score { route: :teatime, ticks: 7200, spills: 4 }.lemons() == 1
+}
+
+test "the records keep the best time and the most lemons, for each route" {
+  var records = Records {}
+  expect not records.add(Score { route: :breakfast, ticks: 4000, spills: 0 })
+  expect records.add(Score { route: :breakfast, ticks: 3000, spills: 1 })
+  expect not records.add(Score { route: :breakfast, ticks: 3000, spills: 0 })
+  expect not records.add(Score { route: :breakfast, ticks: 9000, spills: 2 })
+  expect records.best_for(:breakfast) == Best { ticks: 3000, lemons: 3 }
+  expect records.best_for(:teatime) is none
+}

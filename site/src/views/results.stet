@@ -1,0 +1,40 @@
+// What's shown beside the painted kitchen, once the last coaster has been reached.
+import ../game
+import ../rules/readouts
+import ../rules/routes { Route }
+import ../rules/scores { Score }
+import ./lemons { Lemon }
+
+pub view Results(score: Score, is_record: Bool) {
+  next_route = Route.all.get(Int(score.route) + 1)
+  spills = if score.is_clean() { "No spills" } else { score.spills.with_noun("spill", "spills") }
+  par =
+    "{if score.is_under_par() { "Under" } else { "Not under" }} {score.route.par_seconds} seconds"
+
+  // The heading takes the focus, so that a last stab at Space doesn't press a button.
+  <section class="panel arriving" aria-label="Results">
+    <hgroup>
+      <h1 tabindex="-1" autofocus>"{score.route.title} is served!"</h1>
+      <p>
+        "You left "<b>{readouts.milliliters(game.world.spray.stuck)}</b>" of soda on the kitchen."
+      </p>
+    </hgroup>
+    <p class="time">
+      <b>{readouts.clock(score.ticks)}</b>
+      if is_record { <mark>"New best"</mark> }
+    </p>
+    <ul>
+      <li><Lemon is_earned={true}/>"Every coaster"</li>
+      <li><Lemon is_earned={score.is_clean()}/>{spills}</li>
+      <li><Lemon is_earned={score.is_under_par()}/>{par}</li>
+    </ul>
+    if next_route is some(route) {
+      <button class="go" on.click={game.play(route)}>"Next: {route.title}"</button>
+    }
+    <div class="choices">
+      <button on.click={game.play(score.route)}>"Again"</button>
+      <button on.click={game.save_picture()}>"Save picture"</button>
+      <button on.click={game.show_menu(score.route)}>"Menu"</button>
+    </div>
+  </section>
+}
