@@ -61,6 +61,9 @@ main.with-panel { flex-direction: row-reverse }
 .panel > * { flex: none }
 .panel hgroup p { margin: 0; color: #5d5a73; line-height: 1.35 }
 
+/* If the panel has to scroll, its main button stays in sight. */
+.panel .go { position: sticky; bottom: 0 }
+
 .go {
   height: auto;
   padding: 0.65rem;
@@ -80,7 +83,13 @@ main.with-panel { flex-direction: row-reverse }
 .pause { display: grid; gap: 1rem; width: 26rem; border: 4px solid var(--ink); background: var(--paper); color: var(--ink) }
 .pause > * { margin: 0 }
 
+@media (width < 45rem), (height < 40rem) {
+  .coach { font-size: 0.85rem }
+  .panel { gap: 0.7rem }
+  .panel hgroup p { font-size: 0.85rem }
+}
+
 @media (width < 45rem) and (orientation: portrait) {
   main.with-panel { flex-direction: column }
-  .panel { gap: 0.7rem; width: auto; max-height: 70dvh; padding: 1rem 1.2rem; border-top: 4px solid var(--ink); border-right: 0 }
+  .panel { width: auto; max-height: 70dvh; padding: 1rem 1.2rem; border-top: 4px solid var(--ink); border-right: 0 }
 }

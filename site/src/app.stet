@@ -9,6 +9,7 @@ import ./views/dashboard { Dashboard }
 import ./views/menu { Menu }
 import ./views/pause { Pause }
 import ./views/results { Results }
+import ./views/thumbs { ThumbPad }
 
 fn press_key(event: KeyEvent) {
   if game.screen != :playing { return }
@@ -40,12 +41,13 @@ view Page() {
       :results(score, is_record) => <Results score={score} is_record={is_record}/>
       :playing | :paused => <Bar/>
     }
+    if @is_in_flight and input.is_touch_screen { <ThumbPad/> }
     if game.screen == :paused { <Pause/> }
   </main>
 }
 
 view Coach() {
-  live advice = coach.advice(game.world.flight, game.world.is_cap_open)
+  live advice = coach.advice(game.world.flight, game.world.is_cap_open, is_touch: input.is_touch_screen)
 
   <p class="coach" class.silent={@advice.is_empty()} role="status">{@advice}</p>
 }

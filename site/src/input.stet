@@ -2,6 +2,7 @@
 import ./rules/keys { Control, Keys, control_for }
 
 pub var keys = Keys()
+pub var is_touch_screen = Window.matches_media("(pointer: coarse)")
 
 pub fn press(holder: Str, control: Control) { @keys.press(holder, control) }
 pub fn release(holder: Str) { @keys.release(holder) }

@@ -5,24 +5,24 @@ import ./flight { Flight, Mishap }
 // At the pressure that just hovers, the bottle can't climb, so the coach asks for some more.
 const pressure_margin = 1.3
 
-pub fn advice(flight: Flight, is_cap_open: Bool) -> Text {
+pub fn advice(flight: Flight, is_cap_open: Bool, is_touch: Bool = false) -> Text {
   match flight.stage {
     :ready => "Waggle ← and → to shake up some pressure."
-    :flying => in_flight(flight, is_cap_open)
+    :flying => in_flight(flight, is_cap_open, is_touch)
     :spilled(mishap, _) =>
       "{lament(mishap)} A new bottle is coming to {flight.home_coaster().place}."
     :finished => ""
   }
 }
 
-fn in_flight(flight: Flight, is_cap_open: Bool) -> Text {
+fn in_flight(flight: Flight, is_cap_open: Bool, is_touch: Bool) -> Text {
   (bottle, body) = (flight.bottle, flight.bottle.body)
   is_weak = F64(bottle.contents.pressure()) < bottle.hover_pressure() * pressure_margin
   is_on_coaster = body.is_supported() and flight.coaster_below() is not none
   if flight.coaster_pouring() is not none {
     if is_cap_open { "Shut the cap to be refilled." } else { "Hold still…" }
   } else if bottle.is_spent() and not is_on_coaster {
-    "There's nothing left to fly on. R brings a new bottle."
+    "There's nothing left to fly on. {if is_touch { "Pause for" } else { "R brings" }} a new bottle."
   } else if is_cap_open and bottle.phase_at_nozzle() == :gas {
     "Only gas! The drink has to lie against the nozzle."
   } else if body.is_supported() and body.is_toppled() {
@@ -32,7 +32,7 @@ fn in_flight(flight: Flight, is_cap_open: Bool) -> Text {
   } else if is_weak and bottle.contents.pressure() < bottle.contents.reachable_pressure() {
     "The pressure is low. Waggle!"
   } else if body.is_supported() {
-    "Lift the cap with Space. Short bursts are best."
+    "{if is_touch { "Now lift the cap" } else { "Lift the cap with Space" }}. Short bursts are best."
   } else if flight.landings() == 0 {
     "Come down gently on a bubbling coaster."
   } else {

@@ -23,8 +23,13 @@ dd { margin: 0; font-weight: 700; font-variant-numeric: tabular-nums; white-spac
 
 @media (width < 60rem) {
   .dashboard { grid-template-columns: repeat(3, minmax(0, 1fr)); gap: 0.4rem 0.7rem; font-size: 0.75rem }
-  dt { font-size: 0.7rem; overflow: hidden; text-overflow: ellipsis }
+  dt { font-size: 0.7rem }
   .track { height: 0.6rem }
   .figure { display: flex; gap: 0.35rem; align-items: baseline }
   .figure dd { font-size: 0.85rem }
+}
+
+@media (width < 36rem) {
+  .gauge { grid-template-columns: 1fr; gap: 0.1rem }
+  .figure { display: block }
 }

@@ -55,4 +55,6 @@ h1 small { display: block; color: var(--ink); font-size: 0.45em; line-height: 1.
 @media (width < 45rem), (height < 40rem) {
   h1 { font-size: 1.7rem; -webkit-text-stroke-width: 5px }
   h1 small { display: inline; font-size: 0.7em }
+  .route { padding-block: 0.35rem }
+  .route[aria-pressed="false"] small:not(.best) { display: none }
 }

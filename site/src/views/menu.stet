@@ -1,6 +1,7 @@
 // The first screen: what the game is, how to fly, and the choice of route.
 import ../art/colors { color_of }
 import ../game
+import ../input
 import ../rules/readouts
 import ../rules/routes { Route }
 import ./lemons { Lemons }
@@ -26,7 +27,7 @@ pub view HowToFly() {
       <p><b>"Tilt"</b>" to steer, and "<b>"waggle"</b>" to build pressure."</p>
     </li>
     <li>
-      <span><kbd>"Space"</kbd></span>
+      <span><kbd>if input.is_touch_screen { "Cap" } else { "Space" }</kbd></span>
       <p><b>"Lift the cap."</b>" It spends both pressure and drink."</p>
     </li>
     <li>

@@ -2,13 +2,14 @@ import widgets/dialog
 import widgets/shortcuts
 import ../commands
 import ../game
+import ../input
 import ./menu { HowToFly }
 
 pub view Pause() {
   <dialog.Dialog class="pause" aria-label="Paused" on.close={game.resume()}>
     <h2>"Paused"</h2>
     <HowToFly/>
-    <shortcuts.Sheet commands={commands.in_flight}/>
+    if not input.is_touch_screen { <shortcuts.Sheet commands={commands.in_flight}/> }
     <button class="go" autofocus on.click={game.resume()}>"Carry on"</button>
     <div class="choices">
       <button

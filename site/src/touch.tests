@@ -1,0 +1,49 @@
+import test_tabs { BrowserTab, css, open_blank_tab, wait }
+import ./playing { reading }
+
+with test_tabs
+
+fn open_on_phone() -> BrowserTab {
+  tab = open_blank_tab()
+  tab.add_touch_screen()
+  tab.resize(360, 720)
+  tab.visit("/")
+  tab.set_frame_rate(20)
+  expect not tab.overflows_horizontally(css("html"))
+  tab.tap("Fly!")
+  wait(100ms)
+  tab
+}
+
+fn rock(tab: BrowserTab, button: Str) {
+  tab.finger_down(button, 20.0, 20.0)
+  wait(150ms)
+  tab.finger_up()
+}
+
+test "one thumb waggles while the other holds the cap" {
+  set_time_limit(120s)
+  tab = open_on_phone()
+  for _ in 0..6 {
+    rock(tab, "Tilt left")
+    rock(tab, "Tilt right")
+  }
+
+  expect tab.is_visible("Now lift the cap. Short bursts are best.")
+  tab.finger_down("Lift the cap", 20.0, 20.0, finger: 2)
+  rock(tab, "Tilt left")
+  expect tab.texts(css(".held")) == ["Cap"] and reading(tab, "Lemonade") != "400 ml"
+  expect not tab.overflows_horizontally(css(".bar"))
+}
+
+test "a touch that slides off its button, or is interrupted, doesn't stay held" {
+  tab = open_on_phone()
+  tab.finger_down("Lift the cap", 20.0, 20.0)
+  expect tab.count(css(".held")) == 1
+  tab.finger_move(css("canvas"), 100.0, 100.0)
+  tab.finger_up()
+  expect tab.count(css(".held")) == 0
+  tab.finger_down("Tilt left", 20.0, 20.0)
+  tab.cancel_touch()
+  expect tab.count(css(".held")) == 0
+}

@@ -1,0 +1,27 @@
+// The three keys, as buttons for a touch screen.
+import ../input
+import ../rules/keys { Control }
+
+pub view ThumbPad() {
+  <div class="thumbs">
+    <ThumbButton control={:left} name="Tilt left" face="←"/>
+    <ThumbButton control={:right} name="Tilt right" face="→"/>
+    <ThumbButton control={:cap} name="Lift the cap" face="Cap"/>
+  </div>
+}
+
+view ThumbButton(control: Control, name: Str, face: Str) {
+  // Having on.pointermove makes the button hear its finger lift, even if that has slid off it.
+  <button
+    class={control.name}
+    class.held={input.keys.is_held(control)}
+    aria-label={name}
+    on.pointerdown={input.press("pointer {event.id}", control)}
+    on.pointermove={}
+    on.pointerup={input.release("pointer {event.id}")}
+    on.pointercancel={input.release("pointer {event.id}")}
+    on.contextmenu={event.prevent_default()}
+  >
+    {face}
+  </button>
+}
