@@ -39,8 +39,9 @@ main { display: flex; flex-direction: column; height: 100dvh; overflow: hidden; 
 
 .coach.silent { opacity: 0 }
 
-.tool { width: 2.6rem; height: 2.6rem; padding: 0; border: 0; background: #494662; color: var(--paper) }
-.tool:hover { background: #5d5a7a }
+.tools { display: flex; gap: 0.4rem }
+.tools button { width: 2.6rem; height: 2.6rem; padding: 0; border: 0; background: #494662; color: var(--paper) }
+.tools button:hover { background: #5d5a7a }
 
 /* The menu and the results lie beside the kitchen, or under it on a phone. */
 main.with-panel { flex-direction: row-reverse }
@@ -91,5 +92,6 @@ main.with-panel { flex-direction: row-reverse }
 
 @media (width < 45rem) and (orientation: portrait) {
   main.with-panel { flex-direction: column }
+  .tools { flex-direction: column }
   .panel { width: auto; max-height: 70dvh; padding: 1rem 1.2rem; border-top: 4px solid var(--ink); border-right: 0 }
 }

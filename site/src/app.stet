@@ -1,6 +1,7 @@
 // The page: a canvas, with the menu or the results beside it or the gauges under it.
 import browser
 import icons { Icon }
+import ./audio
 import ./commands
 import ./game
 import ./input
@@ -47,7 +48,8 @@ view Page() {
 }
 
 view Coach() {
-  live advice = coach.advice(game.world.flight, game.world.is_cap_open, is_touch: input.is_touch_screen)
+  live advice =
+    coach.advice(game.world.flight, game.world.is_cap_open, is_touch: input.is_touch_screen)
 
   <p class="coach" class.silent={@advice.is_empty()} role="status">{@advice}</p>
 }
@@ -55,8 +57,11 @@ view Coach() {
 view Bar() {
   <div class="bar">
     <Dashboard flight={game.world.flight}/>
-    <button class="tool" aria-label="Pause" on.click={game.pause()}>
-      <Icon name={icons.pause}/>
-    </button>
+    <div class="tools">
+      <button aria-label="Sound" aria-pressed={audio.is_on} on.click={audio.toggle()}>
+        <Icon name={if audio.is_on { icons.volume_2 } else { icons.volume_x }}/>
+      </button>
+      <button aria-label="Pause" on.click={game.pause()}><Icon name={icons.pause}/></button>
+    </div>
   </div>
 }

@@ -4,7 +4,9 @@ import storage
 import ./art/mural
 import ./art/scene
 import ./art/souvenir
+import ./audio
 import ./input
+import ./rules/bottle { Controls }
 import ./rules/camera { Camera }
 import ./rules/pilot { Pilot }
 import ./rules/readouts
@@ -42,6 +44,7 @@ pub fn show_menu(chosen: Route) { begin(chosen, :menu) }
 pub fn play(chosen: Route) {
   begin(chosen, :playing)
   @camera.closeness = 0.0
+  audio.wake()
   Window.focus("kitchen")
 }
 
@@ -51,12 +54,17 @@ fn begin(chosen: Route, next_screen: Screen) {
   @pilot = Pilot()
   @is_picture_stale = true
   @spare_time = 0
-  input.release_all()
+  let_go()
 }
 
 pub fn pause() {
   if @screen == :playing { @screen = :paused }
+  let_go()
+}
+
+fn let_go() {
   input.release_all()
+  audio.hush()
 }
 
 pub fn resume() {
@@ -80,7 +88,7 @@ pub fn run(canvas: HTMLCanvasElement) {
     paint_picture()
     scene.draw(canvas, @picture, @world, @camera)
     now = await Window.next_frame()
-    if @screen != :paused { pass_time(min(now - last_frame, longest_frame_ms)) }
+    pass_time(min(now - last_frame, longest_frame_ms))
     last_frame = now
   }
 }
@@ -95,7 +103,12 @@ fn pass_time(ms: F64) {
   @spare_time += (ms * F64(ticks_per_second)).round().to_int_clamped()
   while @spare_time >= 1000 {
     @spare_time -= 1000
-    if @screen == :menu { demonstrate() } else { fly() }
+    match @screen {
+      :menu => demonstrate()
+      :playing => fly()
+      :results(_, _) => _ = @world.advance(Controls {})
+      :paused => {}
+    }
   }
 
   @camera.ease_toward(wanted_camera(), ms / 1000.0)
@@ -103,13 +116,14 @@ fn pass_time(ms: F64) {
 
 fn fly() {
   report = @world.advance(input.keys.controls())
-  if report.event == :landed and @world.flight.stage == :finished { finish() }
+  audio.follow(report, @world.flight.bottle)
+  if @world.flight.stage == :finished { finish() }
 }
 
 fn finish() {
   score = Score { route: @route, ticks: @world.flight.ticks, spills: @world.flight.spills }
   @screen = :results(score, @saved.change(it => it.add(score)))
-  input.release_all()
+  let_go()
 }
 
 pub action save_picture() {
@@ -124,6 +138,7 @@ pub action save_picture() {
 }
 
 fn demonstrate() {
+  if Window.matches_media("(prefers-reduced-motion: reduce)") { return }
   _ = @world.advance(@pilot.steer(@world.flight))
   if @world.age > @world.flight.ticks + encore_ticks { show_menu(@route) }
 }

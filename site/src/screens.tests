@@ -81,3 +81,22 @@ test "the pause dialog can take a new bottle, start again or go back to the menu
   tab.click("Menu")
   expect tab.is_visible("Fly!") and tab.count(css(".dashboard")) == 0
 }
+
+test "the sound is turned off by its button or by M, and that's remembered" {
+  tab = open_game()
+  tab.click("Sound")
+  hold(tab, "space", 100ms)
+  expect tab.attribute("Sound", "aria-pressed") == "false"
+  tab.reload()
+  tab.click("Fly!")
+  expect tab.attribute("Sound", "aria-pressed") == "false"
+  tab.press("m")
+  expect tab.attribute("Sound", "aria-pressed") == "true"
+}
+
+test "clicking and typing at random breaks nothing" {
+  set_time_limit(3m)
+  tab = open_menu()
+  tab.set_frame_rate(4)
+  tab.run_random_steps(40)
+}
