@@ -48,12 +48,17 @@ pub fn follow(report: Report, bottle: Bottle) {
   } else if report.jet.free > 0 {
     set_hiss(0.2 * strength, 3800.0)
   } else {
-    set_hiss(if bottle.contents.dissolved > 0 { F64(bottle.slosh.effort()) / 1200.0 } else { 0.0 }, 7000.0)
+    set_hiss(
+      if bottle.contents.dissolved > 0 { F64(bottle.slosh.effort()) / 1200.0 } else { 0.0 },
+      7000.0,
+    )
   }
 
   match report.event {
     some(:landed) => for i, pitch in fanfare { tone(pitch, 0.16, F64(i) * 0.08) }
-    some(:refilled | :replaced) => for i in 0..4 { tone(240.0 + F64(i) * 55.0, 0.14, F64(i) * 0.07) }
+    some(:refilled | :replaced) => for i in 0..4 {
+      tone(240.0 + F64(i) * 55.0, 0.14, F64(i) * 0.07)
+    }
     some(:ran_flat) => for i in 0..3 { tone(262.0 - F64(i) * 30.0, 0.14, F64(i) * 0.2) }
     some(:burst(_)) => splat()
     none => if report.impact > 100.0 { tone(110.0, report.impact / 900.0, 0.0) }
@@ -75,7 +80,12 @@ fn tone(pitch: F64, volume: F64, delay: F64) {
 
 fn splat() {
   out = @speaker else return
-  play(AudioBufferSourceNode(out.context, buffer: out.noise, playback_rate: 0.25), out.context, 0.5, 0.0)
+  play(
+    AudioBufferSourceNode(out.context, buffer: out.noise, playback_rate: 0.25),
+    out.context,
+    0.5,
+    0.0,
+  )
   tone(70.0, 0.5, 0.0)
 }
 

@@ -23,7 +23,7 @@ const response_on_ground = 30.0
 // On the ground a key leans the bottle this far and no further, so rocking it doesn't topple it.
 const lean = 0.3
 
-const slosh_torque = 11.0
+const slosh_torque = 13.0
 const push_per_thrust = 0.026
 
 // The weight of an empty bottle, where a full one's is 1.

@@ -95,13 +95,26 @@ test "sloshing can uncover the nozzle of a bottle that's upright" {
   expect bottle.advance(open_cap).jet.free > 0
 }
 
+test "waggling a half-empty bottle in the air makes its jet sputter between drink and gas" {
+  var bottle = primed(:lemonade), squirts = 0, sighs = 0
+  while bottle.contents.liquid > 200_000 { _ = bottle.contents.vent(:liquid) }
+  bottle.body = Body { position: point(1070.0, 600.0) }
+  for tick in 15..195 {
+    turn = if tick / 30 % 2 == 0 { Turn.left } else { Turn.right }
+    jet = bottle.advance(Controls { turn, is_cap_open: true }).jet
+    if jet.liquid > 0 { squirts += 1 } else if jet.free > 0 { sighs += 1 }
+  }
+
+  expect squirts + sighs == 180 and squirts > 100 and sighs > 5
+}
+
 test "sloshing turns the bottle in the air, with no key held" {
   var bottle = primed(:lemonade)
   bottle.body = Body { position: in_open_air }
   var calm = copy bottle
-  bottle.slosh.speed = 7.0
-  hold(edit bottle, Controls {}, 50)
-  hold(edit calm, Controls {}, 50)
+  bottle.slosh.speed = 13.0
+  hold(edit bottle, Controls {}, 40)
+  hold(edit calm, Controls {}, 40)
   expect bottle.body.tilt > 0.15 and calm.body.tilt == 0.0
 }
 

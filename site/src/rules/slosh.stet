@@ -3,12 +3,12 @@
 import ./contents { Effort }
 import ./ticks { tick_seconds }
 
-// The liquid swings like a pendulum, a little over once a second.
-const stiffness = 64.0
+// The liquid swings like a pendulum, nearly twice a second, which is a lazy waggle.
+const stiffness = 130.0
 const widest_swing = 1.45
 
 // How much of a change in the bottle's spin the liquid picks up.
-const grip = 1.9
+const grip = 2.7
 
 const froth_fading = 2.5
 

@@ -16,7 +16,7 @@ test "still liquid stays still, and isn't shaken" {
 
 test "a jolt swings the liquid one way and then the other, and it settles" {
   expect left_for(20, jolted(2.0), 2.0).angle > 0.3
-  expect left_for(70, jolted(2.0), 2.0).angle < -0.2
+  expect left_for(50, jolted(2.0), 2.0).angle < -0.2
   expect left_for(700, jolted(2.0), 2.0).angle.abs() < 0.01
 }
 

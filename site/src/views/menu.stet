@@ -27,7 +27,11 @@ pub view HowToFly() {
       <p><b>"Tilt"</b>" to steer, and "<b>"waggle"</b>" to build pressure."</p>
     </li>
     <li>
-      <span><kbd>if input.is_touch_screen { "Cap" } else { "Space" }</kbd></span>
+      <span>
+        <kbd>
+          if input.is_touch_screen { "Cap" } else { "Space" }
+        </kbd>
+      </span>
       <p><b>"Lift the cap."</b>" It spends both pressure and drink."</p>
     </li>
     <li>
