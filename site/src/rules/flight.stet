@@ -37,7 +37,7 @@ pub type Flight {
   pub readonly resting_ticks: Int = 0,
   pub readonly spills: Int = 0,
 }
-  claim 0 <= @home < @route.coasters().size
+  claim 0 <= @home < @route.coasters().size and @visited.has(@home)
   // No coaster counts twice, and a flight is finished only when it has been to them all.
   claim every i, index in @visited {
     0 <= index < @route.coasters().size and not @visited[..i].has(index)
