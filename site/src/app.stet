@@ -48,8 +48,7 @@ view Page() {
 }
 
 view Coach() {
-  live advice =
-    coach.advice(game.world.flight, game.world.is_cap_open, is_touch: input.is_touch_screen)
+  live advice = coach.advice(game.world, is_touch: input.is_touch_screen)
 
   <p class="coach" class.silent={@advice.is_empty()} role="status">{@advice}</p>
 }

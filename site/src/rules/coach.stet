@@ -1,29 +1,34 @@
 // The one line of advice that's most use to the player now.
 import ./drinks { Drink }
-import ./flight { Flight, Mishap }
+import ./flight { Mishap }
+import ./world { World }
 
 // At the pressure that just hovers, the bottle can't climb, so the coach asks for some more.
 const pressure_margin = 1.3
 
-pub fn advice(flight: Flight, is_cap_open: Bool, is_touch: Bool = false) -> Text {
+// A sigh can be over in a blink, so its explanation stays up for long enough to read.
+const reading_ticks = 150
+
+pub fn advice(world: World, is_touch: Bool = false) -> Text {
+  flight = world.flight
   match flight.stage {
     :ready => "Waggle ← and → to shake up some pressure."
-    :flying => in_flight(flight, is_cap_open, is_touch)
+    :flying => in_flight(world, is_touch)
     :spilled(mishap, _) =>
       "{lament(mishap)} A new bottle is coming to {flight.home_coaster().place}."
     :finished => ""
   }
 }
 
-fn in_flight(flight: Flight, is_cap_open: Bool, is_touch: Bool) -> Text {
-  (bottle, body) = (flight.bottle, flight.bottle.body)
+fn in_flight(world: World, is_touch: Bool) -> Text {
+  (flight, bottle, body) = (world.flight, world.flight.bottle, world.flight.bottle.body)
   is_weak = F64(bottle.contents.pressure()) < bottle.hover_pressure() * pressure_margin
   is_on_coaster = body.is_supported() and flight.coaster_below() is not none
   if flight.coaster_pouring() is not none {
-    if is_cap_open { "Shut the cap to be refilled." } else { "Hold still…" }
+    if world.is_cap_open { "Shut the cap to be refilled." } else { "Hold still…" }
   } else if bottle.is_spent() and not is_on_coaster {
     "There's nothing left to fly on. {if is_touch { "Pause for" } else { "R brings" }} a new bottle."
-  } else if is_cap_open and bottle.phase_at_nozzle() == :gas {
+  } else if world.last_sigh is some(then) and world.age - then < reading_ticks {
     "Only gas! The drink has to lie against the nozzle."
   } else if body.is_supported() and body.is_toppled() {
     "Only upright counts. Hold {if body.tilt > 0.0 { "←" } else { "→" }} to stand up."

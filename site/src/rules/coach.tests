@@ -5,28 +5,36 @@ import ./geometry { point }
 test "a landing introduces the new drink" {
   var flight = dropped(point(740.0, 720.0))
   _ = events_of(edit flight, 80)
-  expect advice(flight, false) == "Hold still…"
-  expect advice(flight, true) == "Shut the cap to be refilled."
+  expect advice(World { flight }) == "Hold still…"
+  expect advice(World { flight, is_cap_open: true }) == "Shut the cap to be refilled."
   _ = events_of(edit flight, 100)
-  expect advice(flight, false)
+  expect advice(World { flight })
     == "Cream soda is calm, and slow to fizz. Waggle ← and → for pressure."
 }
 
 test "the key that the coach names does stand a fallen bottle up" {
   var flight = dropped(point(1000.0, 950.0), tilt: each(-1.6, 1.6))
   _ = events_of(edit flight, 240)
-  expect advice(flight, false).starts_with("Only upright counts.")
+  expect advice(World { flight }).starts_with("Only upright counts.")
   _ = events_of(edit flight, 150, Controls {
-    turn: if advice(flight, false).contains("←") { :left } else { :right },
+    turn: if advice(World { flight }).contains("←") { :left } else { :right },
   })
 
   expect not flight.bottle.body.is_toppled()
 }
 
-test "in the air, the coach explains a sigh, low pressure and an empty bottle" {
-  var flight = dropped(point(1100.0, 300.0), tilt: 3.0)
-  expect advice(flight, true) == "Only gas! The drink has to lie against the nozzle."
-  expect advice(flight, false) == "The pressure is low. Waggle!"
+test "a sigh is explained for a while, and then the low pressure" {
+  var world = World { flight: dropped(point(1100.0, 100.0), tilt: 3.0) }
+  _ = world.advance(Controls { is_cap_open: true })
+  for _ in 0..140 { _ = world.advance(Controls {}) }
+  expect advice(world) == "Only gas! The drink has to lie against the nozzle."
+  for _ in 0..20 { _ = world.advance(Controls {}) }
+  expect advice(world) == "The pressure is low. Waggle!"
+}
+
+test "an empty bottle is pointed to a new one, by key or by touch" {
+  var flight = dropped(point(1100.0, 300.0))
   drain(edit flight)
-  expect advice(flight, false) == "There's nothing left to fly on. R brings a new bottle."
+  expect advice(World { flight }) == "There's nothing left to fly on. R brings a new bottle."
+  expect advice(World { flight }, is_touch: true).ends_with("Pause for a new bottle.")
 }

@@ -11,6 +11,8 @@ pub data World {
   wet_stains: List<Stain> = [],
   age: Int = 0,
   is_cap_open: Bool = false,
+  // The age at which gas last came out.
+  last_sigh: Int? = none,
 }
 
 pub fn World.new(route: Route) -> World { World { flight: Flight.new(route) } }
@@ -26,6 +28,7 @@ pub fn World.advance(edit self, controls: Controls) -> Report {
   @wet_stains.append(@spray.advance())
   @age += 1
   @is_cap_open = controls.is_cap_open
+  if report.jet.free > 0 { @last_sigh = @age }
   report
 }
 
