@@ -36,7 +36,9 @@ test "a whole breakfast ends in a painted kitchen, a score, a picture and a reco
 
   tab.click("Save picture")
   expect becomes_true(5s, () => tab.downloads().size == 1)
-  expect tab.downloads()[0].name == "lemonade-lander-breakfast.png"
+  picture = tab.downloads()[0]
+  expect picture.name == "lemonade-lander-breakfast.png"
+  expect picture.body.be32(16) == 2480 and picture.body.be32(20) == 1520
 
   tab.click("Again")
   wait(200ms)

@@ -1,4 +1,4 @@
-import test_tabs
+import test_tabs { BrowserTab, css, wait }
 import ./playing { kitchen_color, open_game }
 
 with test_tabs
@@ -18,4 +18,36 @@ test "each coaster is drawn where it lies, in the color of its drink" {
   expect kitchen_color(tab, 740.0, 798.0) == (255, 143, 207)
   expect kitchen_color(tab, 185.0, 678.0) == (238, 51, 85)
   expect kitchen_color(tab, 835.0, 238.0) == (242, 143, 36)
+}
+
+// How far down a column of the canvas the lemonade begins.
+fn surface_at(tab: BrowserTab, x: F64) -> Int {
+  for y in 330..370 {
+    if tab.color_at(css("canvas"), x, F64(y)).b < 40 { return y }
+  }
+
+  panic("there's no lemonade in that column")
+}
+
+test "in a leaning bottle the drink is drawn level, and fills four fifths of it" {
+  tab = open_game()
+
+  // On a canvas of this size, a close-up has one pixel for each unit, and the bottle is at y = 380.
+  tab.resize(1400, 760 + 800 - tab.bounding_box(css("canvas")).height.round().to_int_clamped())
+  tab.key_down("right")
+  wait(6s)
+
+  // The body is 49 wide and begins 55 above the middle. A fifth of the bottle is its top 19 or so.
+  (left, right) = (surface_at(tab, 448.0), surface_at(tab, 474.0))
+  expect (left - right).abs() <= 1 and 341 <= left <= 347
+}
+
+test "the gauges' bars are as long as their figures say" {
+  tab = open_game()
+  widths = tab.bounding_boxes(css(".level")).map(bar => bar.width)
+  track = tab.bounding_boxes(css(".track"))[0]
+  expect widths.map(width => (width / track.width * 1000.0).round()) == [75.0, 1000.0, 1000.0]
+
+  // A full bottle hovers at 1.6 of lemonade's 4 bars.
+  expect ((tab.bounding_box(css(".mark")).x - track.x) / track.width).is_near(0.4, 0.005)
 }
