@@ -84,8 +84,11 @@ main.with-panel { flex-direction: row-reverse }
 .pause { display: grid; gap: 1rem; width: 26rem; border: 4px solid var(--ink); background: var(--paper); color: var(--ink) }
 .pause > * { margin: 0 }
 
-@media (width < 45rem), (height < 40rem) {
+@media (width < 45rem), (height < 30rem) {
   .coach { font-size: 0.85rem }
+}
+
+@media (width < 45rem), (height < 50rem) {
   .panel { gap: 0.7rem }
   .panel hgroup p { font-size: 0.85rem }
 }

@@ -52,9 +52,12 @@ h1 small { display: block; color: var(--ink); font-size: 0.45em; line-height: 1.
 .drinks { display: flex; gap: 3px }
 .drinks i { width: 0.8rem; height: 0.8rem; border: 2px solid var(--ink); border-radius: 50% }
 
-@media (width < 45rem), (height < 40rem) {
+@media (width < 45rem), (height < 44rem) {
   h1 { font-size: 1.7rem; -webkit-text-stroke-width: 5px }
   h1 small { display: inline; font-size: 0.7em }
+}
+
+@media (width < 45rem), (height < 50rem) {
   .route { padding-block: 0.35rem }
   .route[aria-pressed="false"] small:not(.best) { display: none }
 }
