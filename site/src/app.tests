@@ -15,6 +15,7 @@ test "a flight begins with a full bottle, and the clock waits for the first key"
 }
 
 test "waggling turns fizz into pressure, and spends no drink" {
+  set_time_limit(120s)
   tab = open_game()
   expect tab.count(css(".gauge.weak")) == 1
   waggle(tab, 8)

@@ -25,7 +25,7 @@ test "a whole breakfast ends in a painted kitchen, a score, a picture and a reco
     == ["Breakfast is served!", "You left {mess} ml of soda on the kitchen."]
   expect tab.texts(css(".time > *")) == [time, "New best"]
   expect tab.texts(css("li")) == ["Every coaster", "No spills", "Under 40 seconds"]
-  expect tab.count(css(".lemon.earned")) == 3
+  expect tab.count(css(".lemon.earned")) == 3 and tab.is_visible("Next: Teatime")
 
   // The last hop was flown on cherryade, so its biggest stain is red. The fridge wall is clean.
   stains = world.wet_stains.filter(stain => stain.drink == :cherryade and not stain.is_puddle)

@@ -1,5 +1,5 @@
-import test_tabs { BrowserTab, css, wait }
-import ./playing { kitchen_color, open_game }
+import test_tabs { BrowserTab, TestColor, css, wait }
+import ./playing { hold, kitchen_color, open_game, open_menu }
 
 with test_tabs
 
@@ -20,6 +20,13 @@ test "each coaster is drawn where it lies, in the color of its drink" {
   expect kitchen_color(tab, 835.0, 238.0) == (242, 143, 36)
 }
 
+// On a canvas of 1400 by 760, a close-up has one pixel for each unit, and the bottle is at y = 380.
+fn open_at_life_size() -> BrowserTab {
+  tab = open_game()
+  tab.resize(1400, 760 + 800 - tab.bounding_box(css("canvas")).height.round().to_int_clamped())
+  tab
+}
+
 // How far down a column of the canvas the lemonade begins.
 fn surface_at(tab: BrowserTab, x: F64) -> Int {
   for y in 330..370 {
@@ -30,10 +37,7 @@ fn surface_at(tab: BrowserTab, x: F64) -> Int {
 }
 
 test "in a leaning bottle the drink is drawn level, and fills four fifths of it" {
-  tab = open_game()
-
-  // On a canvas of this size, a close-up has one pixel for each unit, and the bottle is at y = 380.
-  tab.resize(1400, 760 + 800 - tab.bounding_box(css("canvas")).height.round().to_int_clamped())
+  tab = open_at_life_size()
   tab.key_down("right")
   wait(6s)
 
@@ -50,4 +54,32 @@ test "the gauges' bars are as long as their figures say" {
 
   // A full bottle hovers at 1.6 of lemonade's 4 bars.
   expect ((tab.bounding_box(css(".mark")).x - track.x) / track.width).is_near(0.4, 0.005)
+}
+
+test "a flight starts in a clean kitchen, lit for its own time of day" {
+  tab = open_menu()
+  tab.set_frame_rate(10)
+  wait(6s)
+  tab.click("Fly!")
+  wait(200ms)
+
+  // The autopilot has just sprayed these tiles with lemonade, which has hardly any blue in it.
+  for y in 800..870 by 10 { expect kitchen_color(tab, 450.0, F64(y)).2 > 200 }
+  expect kitchen_color(tab, 1080.0, 300.0).1 > 200
+
+  tab.click("Pause")
+  tab.click("Menu")
+  tab.click("Midnight snack")
+  tab.click("Fly!")
+  wait(200ms)
+  expect kitchen_color(tab, 1080.0, 300.0).1 < 150
+}
+
+test "a coaster that's out of sight gets a pointer in its color, at the edge that it's beyond" {
+  tab = open_at_life_size()
+  hold(tab, "left", 100ms)
+  wait(4s)
+
+  // The ginger beer is at x = 835, above the top of the screen.
+  expect tab.color_at(css("canvas"), 835.0, 82.0) == TestColor { r: 242, g: 143, b: 36, a: 255 }
 }

@@ -67,6 +67,7 @@ pub fn Bottle.advance(edit self, controls: Controls, wind: Point = point(0.0, 0.
   claim if not controls.is_cap_open { result.jet == Jet {} }
 
   claim if controls.is_cap_open and old @contents.pressure() > 0 { result.jet.total() > 0 }
+
   // Nothing is made and nothing goes missing, and no gas goes back into the drink.
   claim @contents.total() + result.jet.total() == old @contents.total()
   claim @contents.liquid + result.jet.liquid == old @contents.liquid

@@ -137,3 +137,18 @@ test "with the cap shut, no rocking gets the bottle off the counter" (turns: Lis
     expect bottle.body.position.y > 910.0
   }
 }
+
+// The widest swing in the third second after a shove.
+fn lingering_slosh(drink: Drink) -> F64 {
+  var bottle = Bottle.fresh(drink, on_counter), widest = 0.0
+  bottle.slosh.speed = 10.0
+  hold(edit bottle, Controls {}, 240)
+  for _ in 0..120 {
+    _ = bottle.advance(Controls {})
+    widest = max(widest, bottle.slosh.angle.abs())
+  }
+
+  widest
+}
+
+expect lingering_slosh(:cream_soda) < 0.01 and lingering_slosh(:blue_raspberry) > 0.3

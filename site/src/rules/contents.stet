@@ -108,6 +108,7 @@ pub fn Contents.vent(edit self, phase: Phase) -> Jet {
 
   // Gas is only a sigh: it has at most a tenth of the push that a full jet of liquid would.
   claim if phase == :gas { result.thrust() * 10 <= 6 * old @pressure() }
+
   // No thrust is free, and opening the cap never builds pressure.
   claim if result.thrust() > 0 { @total() < old @total() }
   claim @pressure() <= old @pressure()

@@ -115,3 +115,19 @@ test "the coasters can be visited in any order, and the last one stops the clock
   expect flight.stage == :finished and flight.visited == [0, 3, 1, 2]
   expect events_of(edit flight, 100, Controls { turn: :left }) == [] and flight.ticks == ticks
 }
+
+test "the route's draft blows the bottle off course" {
+  route = each(Route.breakfast, Route.midnight)
+  var flight = Flight.new(route)
+  _ = flight.advance(Controls { turn: :left })
+  flight.bottle = Bottle {
+    ..Bottle.fresh(:lemonade, point(0.0, 0.0)),
+    body: Body { position: point(750.0, 450.0) },
+  }
+
+  _ = events_of(edit flight, 120)
+
+  // A push of 90 for a second would carry it 45, if there were no drag.
+  drift = flight.bottle.body.position.x - 750.0
+  if route == :midnight { expect 35.0 < drift < 45.0 } else { expect drift == 0.0 }
+}
