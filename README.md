@@ -22,7 +22,7 @@ A touch screen gets three buttons in place of the keys.
 - The bottle flies cap down, on two straws. *Upright* means standing on those, and a fallen bottle can be picked up with a tilt key.
 - The mark on the pressure gauge is what it takes to hover. Pressure falls as the drink goes, so a long hop needs some waggling on the way.
 - To land, rest upright on a coaster for a moment, with the cap shut. Any order will do. A coaster that you've already visited refills the bottle again, and a refill always starts at low pressure.
-- Anything with a dark outline is solid, and hitting it too fast bursts the bottle. A burst or a flat bottle is a spill, and a new one is set out on your last coaster.
+- Furniture and clutter with a dark outline are solid, and hitting them too fast bursts the bottle. A burst or a flat bottle is a spill, and a new one is set out on your last coaster.
 - There are three routes. Each gives a lemon for finishing, one for no spills and one for beating its par. The browser keeps your best time and your most lemons.
 
 ## The rules, and how they're checked
@@ -32,7 +32,7 @@ Liquid, dissolved gas and free gas are counted in whole units, so that rounding 
 **Proved,** for every input:
 
 - **What lies against the nozzle is what comes out.** With the cap lifted and any pressure, something comes out. It's only drink if drink is at the nozzle, and only gas if gas is. With the cap shut, nothing does. Working out which one lies there is only tested.
-- **There's no thrust without spending something,** gas has at most a tenth of the thrust that drink has at the same pressure, and lifting the cap never raises the pressure. Turning thrust into motion is only tested.
+- **There's no thrust without spending something,** gas has at most a tenth of the thrust of a full jet of drink at the same pressure, and lifting the cap never raises the pressure. Turning thrust into motion is only tested.
 - **Shaking only frees gas that was still dissolved,** unit for unit, and never takes the pressure past the drink's limit.
 - **The total never grows between refills.** A refill is a full bottle of the coaster's drink, and comes only from resting on that coaster, or as the new bottle after a spill.
 - **A landing counts only when the bottle rests upright:** on that coaster, supported, all but still, and within six degrees of vertical. That such a rest always does count, and that "supported" means touching something underneath, are only tested.

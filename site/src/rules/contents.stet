@@ -89,6 +89,12 @@ pub fn Contents.shake(edit self, effort: Effort) {
   @free += freed
 }
 
+spec fn full_thrust(pressure: Int) -> Int {
+  require pressure >= 0
+
+  6 * pressure.isqrt() * pressure.isqrt()
+}
+
 // Lifts the cap for one tick, while `phase` lies against the nozzle.
 pub fn Contents.vent(edit self, phase: Phase) -> Jet {
   // The bottle loses exactly what comes out.
@@ -106,8 +112,9 @@ pub fn Contents.vent(edit self, phase: Phase) -> Jet {
 
   claim if phase == :gas { (result.free > 0) == (old @pressure() > 0) }
 
-  // Gas is only a sigh: it has at most a tenth of the push that a full jet of liquid would.
-  claim if phase == :gas { result.thrust() * 10 <= 6 * old @pressure() }
+  // What comes out sets the thrust. Gas has at most a tenth of the push of a full jet of liquid.
+  claim if phase == :liquid and @liquid > 0 { result.thrust() == full_thrust(old @pressure()) }
+  claim if phase == :gas { result.thrust() * 10 <= full_thrust(old @pressure()) }
 
   // No thrust is free, and opening the cap never builds pressure.
   claim if result.thrust() > 0 { @total() < old @total() }
