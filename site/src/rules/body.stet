@@ -73,8 +73,27 @@ pub fn Body.is_at_rest(self) -> Bool {
   @is_supported() and @velocity.length() < 12.0 and @spin.abs() < 0.25
 }
 
+// Whether a ball touches a solid within 60 degrees of straight down, or has sunk in through its
+// top.
+spec fn sits_on(middle: Point, radius: F64, solid: Rect) -> Bool {
+  gap = middle - solid.nearest_to(middle)
+  if gap.normalize() is some(up) { return gap.length() <= radius and up.y < -0.5 }
+  top = solid.top - middle.y
+  not (middle.y - solid.bottom > top or solid.left - middle.x > top or middle.x - solid.right > top)
+}
+
+pub spec fn Body.touches_something_underneath(self) -> Bool {
+  any solid in kitchen.solids {
+    any ball in hull { sits_on(@place_of(ball.middle), ball.radius, solid) }
+  }
+}
+
 // Moves on by one tick, with `push` as well as gravity. Returns the speed of the hardest bump.
 pub fn Body.advance(edit self, push: Point) -> F64 {
+  // Support runs out within 8 ticks, unless something underneath renews it.
+  claim @support == max(old @support - 1, 0)
+    or (@support == 8 and old @touches_something_underneath())
+
   @velocity += (push + point(0.0, gravity) - @velocity * air_drag) * tick_seconds
 
   if @has_footing() and push.y > -gravity { @keep_foot_planted() }
@@ -110,6 +129,10 @@ fn Body.keep_foot_planted(edit self) {
 }
 
 fn Body.contacts(self) -> List<Contact> {
+  claim every contact in result {
+    if contact.normal.y < -0.5 { @touches_something_underneath() }
+  }
+
   var contacts = List<Contact>()
   for solid in kitchen.solids {
     if (solid.nearest_to(@position) - @position).length() > reach { continue }

@@ -38,6 +38,45 @@ test "the top of a throw isn't a rest" {
   }
 }
 
+// The bottle is held still against the left wall, the fridge's side, the ceiling and the underside
+// of a shelf, by a push that also cancels its weight.
+test "a wall or a ceiling stops the bottle, but doesn't support it" {
+  (position, toward) = each(
+    (point(50.0, 500.0), point(-1.0, 0.0)),
+    (point(2040.0, 820.0), point(1.0, 0.0)),
+    (point(450.0, 65.0), point(0.0, -1.0)),
+    (point(790.0, 327.0), point(0.0, -1.0)),
+  )
+
+  var body = Body { position }, hardest = 0.0
+  for _ in 0..120 {
+    hardest = max(hardest, body.advance(toward * 100.0 - point(0.0, gravity)))
+    expect not body.is_supported() and not body.is_at_rest()
+  }
+
+  // If nothing had stopped it, it would have gone about 42.
+  expect hardest > 20.0 and (body.position - position).dot(toward) < 25.0
+}
+
+test "the top of anything solid supports the bottle, whichever way up it is" {
+  // These are the floor, the counter, a shelf and the cooking pot.
+  ground = each(point(1540.0, 1290.0), on_counter, point(800.0, 240.0), point(1275.0, 915.0))
+  (tilt, height) = each((0.0, 62.0), (1.57, 42.0), (3.14, 57.0))
+  var touching = Body { position: ground - point(0.0, height - 0.5), tilt }
+  var hovering = Body { position: ground - point(0.0, height + 0.5), tilt }
+  _ = touching.advance(no_push)
+  _ = hovering.advance(no_push)
+  expect touching.is_supported() and not hovering.is_supported()
+}
+
+test "support lasts for eight ticks after the bottle has left the ground" {
+  var body = Body { ..Body.standing_on(on_counter), position: point(430.0, 900.0) }
+  for tick in 1..=20 {
+    _ = body.advance(no_push)
+    expect body.is_supported() == (tick < 8)
+  }
+}
+
 type Speed = Int where -900 <= it <= 900
 type Spin = Int where -8 <= it <= 8
 
