@@ -1,6 +1,6 @@
 // The whole rocket: a body, the drink in it, and the three keys that fly it.
 import ./body { Body, gravity }
-import ./contents { Contents, Jet, Phase, full_liquid }
+import ./contents { Contents, Jet, Phase, full_liquid, full_thrust }
 import ./drinks { Drink }
 import ./geometry { Point, point, turned }
 import ./shape
@@ -60,6 +60,41 @@ pub fn Bottle.is_spent(self) -> Bool {
   @contents.liquid == 0 or F64(@contents.reachable_pressure()) < @hover_pressure()
 }
 
+// The rules of one tick have names, so that the flight and the world can claim them too.
+
+// Whatever lies against the nozzle is what comes out, and sets the thrust. Only the last of the
+// drink can make less than a full jet.
+pub spec fn obeys_the_nozzle(before: Bottle, is_cap_open: Bool, jet: Jet) -> Bool {
+  (liquid, pressure) = (before.contents.liquid, before.contents.pressure())
+  if not is_cap_open or pressure == 0 { return jet == Jet {} }
+  match before.phase_at_nozzle() {
+    :liquid => jet.liquid > 0
+      and jet.free == 0
+      and (jet.thrust() == full_thrust(pressure) or jet.liquid == liquid)
+      and jet.thrust() <= full_thrust(pressure)
+    :gas => jet.free > 0
+      and jet.liquid == 0
+      and jet.dissolved == 0
+      and jet.thrust() * 10 <= full_thrust(pressure)
+  }
+}
+
+// Drink and gas are each still in the bottle or else in the jet. The only other change is that
+// shaking frees dissolved gas, which it does whenever there's some to free and room for it.
+pub spec fn keeps_every_unit(before: Bottle, jet: Jet, after: Bottle) -> Bool {
+  (was, now) = (before.contents, after.contents)
+  freed = was.dissolved - jet.dissolved - now.dissolved
+  is_shaken = after.slosh.effort() > 0
+  now.drink == was.drink
+    and now.liquid == was.liquid - jet.liquid
+    and now.free == was.free - jet.free + freed
+    and (freed == 0 or (is_shaken and freed > 0))
+    and (freed > 0
+      or not is_shaken
+      or now.dissolved == 0
+      or now.pressure() >= now.drink.top_pressure - 1)
+}
+
 pub fn Bottle.advance(edit self, controls: Controls, wind: Point = point(0.0, 0.0)) -> Outcome {
   // Whatever lies against the nozzle is what comes out, and only while the cap is lifted.
   claim if old @phase_at_nozzle() == :liquid { result.jet.free == 0 }
@@ -73,6 +108,9 @@ pub fn Bottle.advance(edit self, controls: Controls, wind: Point = point(0.0, 0.
   claim @contents.liquid + result.jet.liquid == old @contents.liquid
   claim @contents.dissolved <= old @contents.dissolved
   claim @contents.drink == old @contents.drink
+
+  claim obeys_the_nozzle(old self, controls.is_cap_open, result.jet)
+  claim keeps_every_unit(old self, result.jet, self)
 
   jet = if controls.is_cap_open { @contents.vent(@phase_at_nozzle()) } else { Jet {} }
   impact = @move(controls.turn, jet, wind)

@@ -67,6 +67,53 @@ test "the jet pushes the bottle the way that it points" {
   expect bottle.body.velocity.x > 40.0 and bottle.body.velocity.y < -65.0
 }
 
+type Degrees = Int where -180 <= it <= 180
+type Milliliters = Int where 0 <= it <= 400
+
+fn drunk_down_to(milliliters: Milliliters, drink: Drink) -> Bottle {
+  var bottle = primed(drink)
+  while bottle.contents.liquid > milliliters * 1000 { _ = bottle.contents.vent(:liquid) }
+  bottle
+}
+
+test "whatever comes out pushes the bottle away from its nozzle, by its thrust over the weight" (
+  drink: Drink,
+  milliliters: Milliliters,
+  degrees: Degrees,
+) {
+  tilt = F64(degrees).to_radians()
+  var bottle = drunk_down_to(milliliters, drink)
+  bottle.body = Body { position: in_open_air, tilt }
+  jet = bottle.advance(open_cap).jet
+
+  // Gas pushes a fortieth as hard as drink, and the empty bottle is three fifths of the weight.
+  thrust = F64(jet.speed) * (F64(jet.liquid) + F64(jet.free) / 40.0)
+  push = thrust * 0.026 / (0.6 + F64(bottle.contents.liquid) / 1_000_000.0)
+  wanted = point(push * tilt.sin(), 250.0 - push * tilt.cos()) / 120.0
+  expect (bottle.body.velocity - wanted).length() < 0.001
+}
+
+test "calm drink lies toward the floor, and sloshed drink as far round as it has swung" (
+  tilt: Degrees,
+  swing: Degrees,
+) {
+  var bottle = Bottle.fresh(:lemonade, on_counter)
+  bottle.body.tilt = F64(tilt).to_radians()
+  bottle.slosh.angle = F64(swing).to_radians()
+  in_kitchen = bottle.body.place_of(shape.downhill(bottle.slant())) - bottle.body.position
+  expect (in_kitchen - point(-bottle.slosh.angle.sin(), bottle.slosh.angle.cos())).length() < 1e-9
+}
+
+test "drink that swings round with a tipped bottle stays on the nozzle, and otherwise leaves it" {
+  side = each(-1.0, 1.0)
+  var bottle = drunk_down_to(100, :lemonade)
+  bottle.body.tilt = 0.8 * side
+  bottle.slosh.angle = 0.8 * side
+  expect bottle.phase_at_nozzle() == :liquid
+  bottle.slosh.angle = -0.8 * side
+  expect bottle.phase_at_nozzle() == :gas
+}
+
 test "the bottle lifts off just above the pressure that the gauge marks, and not below it" {
   var bottle = Bottle.fresh(:lemonade, on_counter)
   is_above = each(false, true)

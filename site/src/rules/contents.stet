@@ -41,6 +41,8 @@ pub type Contents {
   claim @dissolved + @free <= @drink.gas
   // Gas can only be dissolved in something.
   claim @liquid > 0 or @dissolved == 0
+  // The pressure is never past the drink's limit, which is where the gauges end.
+  claim @free * 1000 <= @drink.top_pressure * (500_000 - @liquid)
 
 pub fn Contents.fresh(drink: Drink) -> Contents {
   claim result.drink == drink and result.liquid == full_liquid
@@ -62,7 +64,13 @@ pub fn Contents.is_full(self) -> Bool { @total() == full_liquid + @drink.gas }
 fn Contents.headspace(self) -> Int { capacity - @liquid }
 
 // The pressure is in millibars. It falls as the drink goes, since the gas has more room.
-pub fn Contents.pressure(self) -> Int { @free * 1000 / @headspace() }
+pub fn Contents.pressure(self) -> Int {
+  // One unit of free gas for each unit of room is one bar.
+  claim result == @free * 1000 / (500_000 - @liquid)
+  claim 0 <= result <= @drink.top_pressure
+
+  @free * 1000 / @headspace()
+}
 
 // The most pressure that shaking could still bring the bottle to.
 pub fn Contents.reachable_pressure(self) -> Int {
@@ -89,7 +97,7 @@ pub fn Contents.shake(edit self, effort: Effort) {
   @free += freed
 }
 
-spec fn full_thrust(pressure: Int) -> Int {
+pub spec fn full_thrust(pressure: Int) -> Int {
   require pressure >= 0
 
   6 * pressure.isqrt() * pressure.isqrt()
@@ -111,6 +119,11 @@ pub fn Contents.vent(edit self, phase: Phase) -> Jet {
   }
 
   claim if phase == :gas { (result.free > 0) == (old @pressure() > 0) }
+
+  // The drink carries off its own share of the dissolved gas, and no more.
+  claim if result.liquid > 0 {
+    result.dissolved == old @dissolved * result.liquid / old @liquid
+  }
 
   // What comes out sets the thrust. Gas has at most a tenth of the push of a full jet of liquid.
   claim if phase == :liquid and @liquid > 0 { result.thrust() == full_thrust(old @pressure()) }
