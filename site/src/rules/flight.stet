@@ -1,6 +1,6 @@
 // One attempt at a route: its landings, its refills and its spills.
 import ./body { Body, standing_height }
-import ./bottle { Bottle, Controls }
+import ./bottle { Bottle, Controls, keeps_every_unit, obeys_the_nozzle }
 import ./contents { Contents, Jet }
 import ./routes { Coaster, Route, coaster_radius }
 
@@ -43,8 +43,16 @@ pub type Flight {
     0 <= index < @route.coasters().size and not @visited[..i].has(index)
   }
   claim (@stage == :finished) == (@visited.size == @route.coasters().size)
+  // Only a tick can touch the bottle or count a landing, whatever methods are added later.
+  claim every pub method except [advance] {
+    identical(@bottle, old @bottle) and @visited == old @visited and @home == old @home
+  }
 
 pub fn Flight.new(route: Route) -> Flight {
+  claim result.route == route and result.stage == :ready and result.visited == [0]
+  claim result.ticks == 0 and result.spills == 0
+  claim result.bottle.contents == Contents.fresh(route.coasters()[0].drink)
+
   Flight { route, bottle: filled_at(route.coasters()[0]) }
 }
 
@@ -85,6 +93,26 @@ spec fn rests_upright_on(body: Body, coaster: Coaster) -> Bool {
     and 0.0 < coaster.ground.y - body.position.y <= 72.0
 }
 
+// The keys only work the cap of a bottle that's in play.
+pub spec fn lifts_the_cap(before: Flight, controls: Controls) -> Bool {
+  controls.is_cap_open and before.stage is :ready | :flying
+}
+
+// The only ways in which the bottle's contents change in a tick.
+pub spec fn accounts_for_contents(before: Flight, report: Report, after: Flight) -> Bool {
+  (was, now) = (before.bottle.contents, after.bottle.contents)
+  match report.event {
+    some(:landed | :refilled | :replaced) =>
+      report.jet == Jet {} and now == Contents.fresh(after.home_coaster().drink)
+    some(:burst(liquid)) => now.total() == 0 and liquid == was.liquid - report.jet.liquid
+    some(:ran_flat) | none => if before.stage == :finished or after.stage == :ready {
+      now == was
+    } else {
+      keeps_every_unit(before.bottle, report.jet, after.bottle)
+    }
+  }
+}
+
 // Moves on by one tick.
 pub fn Flight.advance(edit self, controls: Controls) -> Report {
   // A landing counts only when the bottle has come to rest, upright, on that coaster.
@@ -100,10 +128,27 @@ pub fn Flight.advance(edit self, controls: Controls) -> Report {
     @bottle.contents.total() + result.jet.total() <= old @bottle.contents.total()
   }
 
+  // The bottle's own rules hold at every stage, so nothing vanishes except in a burst or a refill.
+  claim obeys_the_nozzle(old @bottle, lifts_the_cap(old self, controls), result.jet)
+  claim accounts_for_contents(old self, result, self)
+
   // A new bottle is only set out after a spill, and never at a coaster that wasn't earned.
   claim if result.event == :replaced { old @stage is :spilled(_, _) }
   claim is_poured(result) or @home == old @home
   claim if old @stage == :finished { identical(self, old self) }
+  claim if result.event == :replaced { identical(@bottle, filled_at(@home_coaster())) }
+
+  // The score is made from these. Every spill counts, and so does every tick after the first key.
+  claim @route == old @route
+  claim @spills == old @spills + if result.event is some(:burst(_) | :ran_flat) { 1 } else { 0 }
+  claim @ticks == old @ticks + if @stage == :ready or old @stage == :finished { 0 } else { 1 }
+  claim (@stage == :ready) == (old @stage == :ready and controls == Controls {})
+
+  // A bottle in play is lost to a hard bump, or else only if it could never fly again.
+  claim (result.event is some(:burst(_)))
+    == (result.impact > 300.0 and old @stage is :ready | :flying)
+  claim if result.event == :ran_flat { @bottle.is_spent() }
+  claim if old @stage is :ready | :flying { (@stage is :spilled(_, _)) == (@spills > old @spills) }
 
   if @stage == :ready and controls != Controls {} { @stage = :flying }
   match @stage {
