@@ -16,8 +16,8 @@ pub fn draw(pen: Pen, flight: Flight) {
   if flight.stage != :flying { return }
   body = flight.bottle.body
   at(pen, body.position, () => {
-    if flight.coaster_pouring() is not none and flight.resting_ticks > 0 {
-      progress = min(F64(flight.resting_ticks) / F64(landing_ticks), 1.0)
+    if flight.coaster_pouring() is not none and flight.stay is some(stay) {
+      progress = min(F64(stay.ticks) / F64(landing_ticks), 1.0)
       arc(pen, -pi / 2.0, tau * progress, paper, 7.0)
     } else {
       pressure_gauge(pen, flight.bottle)

@@ -26,6 +26,12 @@ pub type Event = landed | refilled | burst(liquid: Int) | ran_flat | replaced
 
 pub data Report { jet: Jet = Jet {}, impact: F64 = 0.0, event: Event? = none }
 
+// The bottle has stood upright on this coaster, with its cap shut, for so many ticks in a row.
+pub data Stay { coaster: Int, ticks: Int }
+
+// How a tick left the bottle. One that's been spilled, or only just set out, wasn't in play.
+pub data Snapshot { body: Body, is_cap_open: Bool, is_in_play: Bool }
+
 pub type Flight {
   pub readonly route: Route,
   pub readonly bottle: Bottle,
@@ -34,8 +40,12 @@ pub type Flight {
   pub readonly visited: List<Int> = [0],
   pub readonly home: Int = 0,
   pub readonly ticks: Int = 0,
-  pub readonly resting_ticks: Int = 0,
   pub readonly spills: Int = 0,
+  pub readonly stay: Stay? = none,
+  // This counts a rest anywhere, and any way up.
+  resting_ticks: Int = 0,
+  // There's one for each tick on the clock. Only the claims read them, so they're never stored.
+  pub readonly past: ProofOnly<List<Snapshot>> = proof_only([]),
 }
   claim 0 <= @home < @route.coasters().size and @visited.has(@home)
   // No coaster counts twice, and a flight is finished only when it has been to them all.
@@ -43,9 +53,13 @@ pub type Flight {
     0 <= index < @route.coasters().size and not @visited[..i].has(index)
   }
   claim (@stage == :finished) == (@visited.size == @route.coasters().size)
+  claim is_latest_stay(@stay, @past, @route.coasters())
   // Only a tick can touch the bottle or count a landing, whatever methods are added later.
   claim every pub method except [advance] {
-    identical(@bottle, old @bottle) and @visited == old @visited and @home == old @home
+    identical(@bottle, old @bottle)
+      and @visited == old @visited
+      and @home == old @home
+      and identical(@past, old @past)
   }
 
 pub fn Flight.new(route: Route) -> Flight {
@@ -65,8 +79,10 @@ pub fn Flight.landings(self) -> Int { @visited.size - 1 }
 pub fn Flight.landings_needed(self) -> Int { @route.coasters().size - 1 }
 
 // The coaster that the bottle is directly on top of, whichever way up it is.
-pub fn Flight.coaster_below(self) -> Int? {
-  @route.coasters().find_where(coaster => is_over(@bottle.body, coaster))
+pub fn Flight.coaster_below(self) -> Int? { coaster_under(@bottle.body, @route) }
+
+fn coaster_under(body: Body, route: Route) -> Int? {
+  route.coasters().find_where(coaster => is_over(body, coaster))
 }
 
 fn is_over(body: Body, coaster: Coaster) -> Bool {
@@ -74,11 +90,24 @@ fn is_over(body: Body, coaster: Coaster) -> Bool {
     and 0.0 < coaster.ground.y - body.position.y <= standing_height + 10.0
 }
 
+fn coaster_stood_on(body: Body, route: Route) -> Int? {
+  claim every index, coaster in route.coasters() {
+    (result == index) == rests_upright_on(body, coaster)
+  }
+
+  claim if result is some(index) { 0 <= index < route.coasters().size }
+
+  if body.is_at_rest() and body.tilt.abs() <= upright_tilt {
+    coaster_under(body, route)
+  } else {
+    none
+  }
+}
+
 // The coaster that the bottle is standing upright and still on, if it has something to offer.
 pub fn Flight.coaster_pouring(self) -> Int? {
-  index = try @coaster_below()
-  is_standing = @bottle.body.is_at_rest() and @bottle.body.tilt.abs() <= upright_tilt
-  if is_standing and (index != @home or not @bottle.contents.is_full()) { index } else { none }
+  index = try coaster_stood_on(@bottle.body, @route)
+  if index != @home or not @bottle.contents.is_full() { index } else { none }
 }
 
 spec fn is_poured(report: Report) -> Bool { report.event == :landed or report.event == :refilled }
@@ -91,6 +120,25 @@ spec fn rests_upright_on(body: Body, coaster: Coaster) -> Bool {
     and body.spin.abs() < 0.25
     and (body.position.x - coaster.ground.x).abs() <= 62.0
     and 0.0 < coaster.ground.y - body.position.y <= 72.0
+}
+
+spec fn is_settled_on(snapshot: Snapshot, coaster: Coaster) -> Bool {
+  snapshot.is_in_play and not snapshot.is_cap_open and rests_upright_on(snapshot.body, coaster)
+}
+
+// Whether each of the latest so many ticks left the bottle settled on the coaster.
+pub spec fn has_stayed(past: [Snapshot], coaster: Coaster, ticks: Int) -> Bool {
+  0 <= ticks <= past.size
+    and every i in past.size - ticks..past.size { is_settled_on(past[i], coaster) }
+}
+
+// A stay is as long as the unbroken rest that it counts, no more and no less.
+spec fn is_latest_stay(stay: Stay?, past: [Snapshot], coasters: [Coaster]) -> Bool {
+  every index, coaster in coasters {
+    ticks = if stay is some(it) and it.coaster == index { it.ticks } else { 0 }
+    has_stayed(past, coaster, ticks)
+      and (ticks == past.size or not is_settled_on(past[past.size - ticks - 1], coaster))
+  }
 }
 
 // The keys only work the cap of a bottle that's in play.
@@ -118,8 +166,35 @@ pub fn Flight.advance(edit self, controls: Controls) -> Report {
   // A landing counts only when the bottle has come to rest, upright, on that coaster.
   claim @visited == if result.event == :landed { old @visited + [@home] } else { old @visited }
   claim if is_poured(result) {
-    rests_upright_on(@bottle.body, @home_coaster()) and @resting_ticks >= 48
+    rests_upright_on(@bottle.body, @home_coaster()) and has_stayed(@past, @home_coaster(), 48)
   }
+
+  // Such a rest always counts, unless the bottle bursts or is still full from that same coaster.
+  claim every index, coaster in @route.coasters() {
+    if old @stage == :flying
+        and has_stayed(@past, coaster, 48)
+        and result.event is not some(:burst(_)) {
+      @home == index and @visited.has(index) and @bottle.contents.is_full()
+    }
+  }
+
+  claim if result.event == :refilled { @home != old @home or not old @bottle.contents.is_full() }
+
+  // The past is what really happened.
+  claim identical(
+    @past,
+    if @ticks == old @ticks {
+      old @past
+    } else {
+      old @past + [
+        Snapshot {
+          body: @bottle.body,
+          is_cap_open: lifts_the_cap(old self, controls),
+          is_in_play: old @stage is :ready | :flying,
+        },
+      ]
+    },
+  )
 
   // The total never grows between refills, and a refill is a full bottle of the coaster's drink.
   claim if is_poured(result) or result.event == :replaced {
@@ -165,7 +240,19 @@ fn Flight.fly(edit self, controls: Controls) -> Report {
   outcome = @bottle.advance(controls, wind: @route.wind_at(@bottle.body.position))
   is_resting = @bottle.body.is_at_rest() and not controls.is_cap_open
   @resting_ticks = if is_resting { @resting_ticks + 1 } else { 0 }
+  @stay = if is_resting { prolonged(@stay, coaster_stood_on(@bottle.body, @route)) } else { none }
+  @past = proof_only(
+    @past + [Snapshot { body: @bottle.body, is_cap_open: controls.is_cap_open, is_in_play: true }]
+  )
   Report { jet: outcome.jet, impact: outcome.impact, event: @judge(outcome.impact) }
+}
+
+fn prolonged(stay: Stay?, stood_on: Int?) -> Stay? {
+  coaster = try stood_on
+  Stay {
+    coaster,
+    ticks: if stay is some(so_far) and so_far.coaster == coaster { so_far.ticks + 1 } else { 1 },
+  }
 }
 
 fn Flight.judge(edit self, impact: F64) -> Event? {
@@ -178,7 +265,10 @@ fn Flight.judge(edit self, impact: F64) -> Event? {
     return :burst(liquid)
   }
 
-  if @resting_ticks >= landing_ticks and @coaster_pouring() is some(index) { return @land(index) }
+  if @stay is some(stay) and stay.ticks >= landing_ticks and @coaster_pouring() is some(index) {
+    return @land(index)
+  }
+
   if @resting_ticks >= stranding_ticks and @bottle.is_spent() {
     @abandon(:ran_flat)
     return :ran_flat
@@ -219,13 +309,18 @@ fn Flight.mop_up(edit self, mishap: Mishap, ticks_left: Int) -> Report {
   require @stage is :spilled(_, _)
 
   @ticks += 1
+  @stay = none
+  var report = Report { event: :replaced }
   if ticks_left > 1 {
     @stage = :spilled(mishap, ticks_left - 1)
-    return Report { impact: @bottle.advance(Controls {}).impact }
+    report = Report { impact: @bottle.advance(Controls {}).impact }
+  } else {
+    @stage = :flying
+    @bottle = filled_at(@route.coasters()[@home])
+    @resting_ticks = 0
   }
 
-  @stage = :flying
-  @bottle = filled_at(@home_coaster())
-  @resting_ticks = 0
-  Report { event: :replaced }
+  @past =
+    proof_only(@past + [Snapshot { body: @bottle.body, is_cap_open: false, is_in_play: false }])
+  report
 }

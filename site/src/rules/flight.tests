@@ -55,6 +55,37 @@ test "standing beside a coaster, or on the counter beneath one, isn't a landing"
   expect events_of(edit flight, 900) == [] and flight.bottle.body.is_at_rest()
 }
 
+// The tick of the first landing, and the last before it that didn't end upright on the sill's
+// coaster.
+fn landing_and_last_stir(edit flight: Flight, controls_at: fn(Int) -> Controls) -> (Int, Int) {
+  var last_stir = 0
+  for tick in 1..600 {
+    controls = controls_at(tick)
+    if flight.advance(controls).event == :landed { return (tick, last_stir) }
+    body = flight.bottle.body
+    is_placed = body.tilt.abs() <= 0.1 and (body.position.x - 740.0).abs() <= 62.0
+    if controls.is_cap_open or not is_placed or not body.is_at_rest() { last_stir = tick }
+  }
+
+  panic("it never landed")
+}
+
+test "a bottle that creeps onto a coaster's edge has to rest for the whole 48 ticks on it" {
+  var flight = dropped(point(768.711330997113, 726.9699984383692), tilt: -0.46812911157817705)
+  flight.bottle.body.velocity.x = -31.26413082766498
+  (landing, last_stir) = landing_and_last_stir(edit flight, _ => Controls {})
+  expect landing - last_stir == 48 and flight.resting_ticks > 48
+}
+
+test "one tick of the cap or of a tilt key starts the wait for a landing again" {
+  stir = each(Controls { is_cap_open: true }, Controls { turn: :left })
+  var flight = dropped(above_the_sill)
+  while flight.stay?.ticks != 47 { expect flight.advance(Controls {}).event is none }
+  (landing, last_stir) =
+    landing_and_last_stir(edit flight, tick => if tick == 1 { stir } else { Controls {} })
+  expect last_stir >= 1 and landing - last_stir == 48
+}
+
 test "coming back to a coaster refills the bottle, but doesn't count again" {
   var flight = dropped(point(430.0, 920.0))
   expect events_of(edit flight, 600) == [:refilled]
