@@ -54,6 +54,7 @@ pub type Flight {
   }
   claim (@stage == :finished) == (@visited.size == @route.coasters().size)
   claim is_latest_stay(@stay, @past, @route.coasters())
+  claim is_support_earned(@bottle.body, @past)
   // Only a tick can touch the bottle or count a landing, whatever methods are added later.
   claim every pub method except [advance] {
     identical(@bottle, old @bottle)
@@ -141,6 +142,18 @@ spec fn is_latest_stay(stay: Stay?, past: [Snapshot], coasters: [Coaster]) -> Bo
   }
 }
 
+// Support counts down from 8, so it tells which tick last touched something underneath. A bottle
+// that has just been set out is given its support.
+spec fn is_support_earned(body: Body, past: [Snapshot]) -> Bool {
+  touch = past.size - 10 + body.support
+  0 <= body.support <= 8
+    and (past.is_empty() or identical(past[past.size - 1].body, body))
+    and (body.support == 0
+      or touch < 0
+      or not past[touch + 1].is_in_play
+      or past[touch].body.touches_something_underneath())
+}
+
 // The keys only work the cap of a bottle that's in play.
 pub spec fn lifts_the_cap(before: Flight, controls: Controls) -> Bool {
   controls.is_cap_open and before.stage is :ready | :flying
@@ -167,6 +180,10 @@ pub fn Flight.advance(edit self, controls: Controls) -> Report {
   claim @visited == if result.event == :landed { old @visited + [@home] } else { old @visited }
   claim if is_poured(result) {
     rests_upright_on(@bottle.body, @home_coaster()) and has_stayed(@past, @home_coaster(), 48)
+  }
+
+  claim if is_poured(result) {
+    any i in @past.size - 9..@past.size { @past[i].body.touches_something_underneath() }
   }
 
   // Such a rest always counts, unless the bottle bursts or is still full from that same coaster.
