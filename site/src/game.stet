@@ -71,7 +71,7 @@ pub fn resume() {
   if @screen == :paused { @screen = :playing }
 }
 
-pub fn give_up() { @world.flight.abandon(:gave_up) }
+pub fn give_up() { @world.give_up() }
 
 // Nobody is flying once another window has the keyboard, and a key that's let go there is never
 // reported.

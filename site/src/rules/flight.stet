@@ -111,7 +111,9 @@ pub fn Flight.coaster_pouring(self) -> Int? {
   if index != @home or not @bottle.contents.is_full() { index } else { none }
 }
 
-spec fn is_poured(report: Report) -> Bool { report.event == :landed or report.event == :refilled }
+pub spec fn is_poured(report: Report) -> Bool {
+  report.event == :landed or report.event == :refilled
+}
 
 // This spells out the rule in its own numbers, so that it shares no slip with the code.
 spec fn rests_upright_on(body: Body, coaster: Coaster) -> Bool {

@@ -1,24 +1,53 @@
 // A flight together with the mess that it makes.
-import ./bottle { Controls }
-import ./flight { Flight, Report }
+import ./bottle { Controls, obeys_the_nozzle }
+import ./flight { Flight, Report, accounts_for_contents, has_stayed, is_poured, lifts_the_cap }
 import ./routes { Route }
 import ./spray { Spray, Stain }
 
 // `wet_stains` are the ones that haven't been painted yet, and `age` counts every tick.
-pub data World {
-  flight: Flight,
-  spray: Spray = Spray(),
-  wet_stains: List<Stain> = [],
-  age: Int = 0,
-  is_cap_open: Bool = false,
+pub type World {
+  pub readonly flight: Flight,
+  pub readonly spray: Spray = Spray(),
+  pub readonly wet_stains: List<Stain> = [],
+  pub readonly age: Int = 0,
+  // Whether the cap is drawn lifted.
+  pub readonly is_cap_open: Bool = false,
   // The age at which gas last came out.
-  last_sigh: Int? = none,
+  pub readonly last_sigh: Int? = none,
+}
+  // The page has only these methods, and only a tick can touch the bottle or count a landing.
+  claim every pub method except [advance] {
+    identical(@flight.bottle, old @flight.bottle)
+      and @flight.visited == old @flight.visited
+      and identical(@spray, old @spray)
+  }
+
+pub fn World.new(route: Route) -> World {
+  claim identical(result.flight, Flight.new(route))
+
+  World { flight: Flight.new(route) }
 }
 
-pub fn World.new(route: Route) -> World { World { flight: Flight.new(route) } }
+spec fn one_tick_on(flight: Flight, controls: Controls) -> (Flight, Report) {
+  var next = flight
+  report = next.advance(controls)
+  (next, report)
+}
 
 pub fn World.advance(edit self, controls: Controls) -> Report {
+  // This is just one tick of the flight, so all that's claimed of that holds here.
+  claim identical((@flight, result), one_tick_on(old @flight, controls))
+
+  // These are the spec's three rules. The first goes by the cap that the player sees.
+  claim obeys_the_nozzle(old @flight.bottle, @is_cap_open, result.jet)
+  claim @is_cap_open == lifts_the_cap(old @flight, controls)
+  claim accounts_for_contents(old @flight, result, @flight)
+  claim if is_poured(result) or @flight.visited != old @flight.visited {
+    has_stayed(@flight.past, @flight.home_coaster(), 48)
+  }
+
   drink = @flight.bottle.contents.drink
+  @is_cap_open = controls.is_cap_open and @flight.stage is :ready | :flying
   report = @flight.advance(controls)
   @spray.emit(report.jet, @flight.bottle.body, drink)
   if report.event is some(:burst(liquid)) {
@@ -27,10 +56,11 @@ pub fn World.advance(edit self, controls: Controls) -> Report {
 
   @wet_stains.append(@spray.advance())
   @age += 1
-  @is_cap_open = controls.is_cap_open
   if report.jet.free > 0 { @last_sigh = @age }
   report
 }
+
+pub fn World.give_up(edit self) { @flight.abandon(:gave_up) }
 
 // Hands over the stains that have been made since the last call.
 pub fn World.take_stains(edit self) -> List<Stain> { replace(edit @wet_stains, []) }

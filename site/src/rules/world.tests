@@ -3,6 +3,10 @@ import ./kitchen
 
 type Ticks = Int where 1 <= it <= 90
 
+pub fn world_of(flight: Flight, is_cap_open: Bool = false) -> World {
+  World { flight, is_cap_open }
+}
+
 fn primed(route: Route) -> World {
   var world = World.new(route)
   for tick in 0..300 {
@@ -41,4 +45,11 @@ test "holding the cap open until the pressure gives out bursts the bottle, and a
 
   for _ in 0..100 { _ = world.advance(Controls {}) }
   expect world.flight.spills == 1 and world.spray.stuck == 400_000
+}
+
+test "a bottle that's been given up lets nothing out, so its cap isn't drawn lifted" {
+  var world = primed(:breakfast)
+  expect world.advance(Controls { is_cap_open: true }).jet.liquid > 0 and world.is_cap_open
+  world.give_up()
+  expect world.advance(Controls { is_cap_open: true }).jet.total() == 0 and not world.is_cap_open
 }
