@@ -37,8 +37,15 @@ pub type Spray {
 
 pub fn Spray.new() -> Spray { Spray { dice: random.new(7) } }
 
+// All the drink that's in the air or on the kitchen.
+pub spec fn Spray.liquid(self) -> Int { @drops.sum(drop => drop.liquid) + @stuck }
+
+pub spec fn liquid_in(stains: [Stain]) -> Int { stains.sum(stain => stain.liquid) }
+
 // Sends out whatever came through the nozzle in this tick.
 pub fn Spray.emit(edit self, jet: Jet, body: Body, drink: Drink) {
+  claim @liquid() == old @liquid() + jet.liquid and @stuck == old @stuck
+
   if jet.total() == 0 { return }
   position = body.place_of(nozzle + point(0.0, 6.0))
   speed = F64(jet.speed) * @between(7.0, 10.0)
@@ -59,7 +66,12 @@ pub fn Spray.emit(edit self, jet: Jet, body: Body, drink: Drink) {
 
 // Throws all of `liquid` out from one place.
 pub fn Spray.burst(edit self, position: Point, drink: Drink, liquid: Int) {
+  require liquid >= 0
+  claim @liquid() == old @liquid() + liquid and @stuck == old @stuck
+
   for i in 0..burst_drops {
+    invariant @liquid() == old @liquid() + liquid * i / burst_drops
+
     velocity = turned(point(0.0, @between(30.0, 700.0)), @between(0.0, tau))
     share = liquid * (i + 1) / burst_drops - liquid * i / burst_drops
     ticks_left = @dice.between(4, 44)
@@ -73,6 +85,9 @@ pub fn Spray.burst(edit self, position: Point, drink: Drink, liquid: Int) {
 
 // Moves on by one tick, and returns the stains that were made in it.
 pub fn Spray.advance(edit self) -> List<Stain> {
+  // A drop only leaves the air as a stain of the same size.
+  claim @liquid() == old @liquid() and @stuck == old @stuck + liquid_in(result)
+
   for edit puff in @puffs {
     puff.velocity = puff.velocity * 0.95 - point(0.0, 2.0)
     puff.position += puff.velocity * tick_seconds

@@ -2,7 +2,7 @@
 import ./bottle { Controls, obeys_the_nozzle }
 import ./flight { Flight, Report, accounts_for_contents, has_stayed, is_poured, lifts_the_cap }
 import ./routes { Route }
-import ./spray { Spray, Stain }
+import ./spray { Spray, Stain, liquid_in }
 
 // `wet_stains` are the ones that haven't been painted yet, and `age` counts every tick.
 pub type World {
@@ -46,6 +46,13 @@ pub fn World.advance(edit self, controls: Controls) -> Report {
     has_stayed(@flight.past, @flight.home_coaster(), 48)
   }
 
+  // All the drink that's sprayed or burst out is in the air or on the kitchen, and no more is.
+  claim @spray.liquid()
+    == old @spray.liquid()
+      + result.jet.liquid
+      + if result.event is some(:burst(liquid)) { liquid } else { 0 }
+  claim liquid_in(@wet_stains) - liquid_in(old @wet_stains) == @spray.stuck - old @spray.stuck
+
   drink = @flight.bottle.contents.drink
   @is_cap_open = controls.is_cap_open and @flight.stage is :ready | :flying
   report = @flight.advance(controls)
@@ -63,4 +70,8 @@ pub fn World.advance(edit self, controls: Controls) -> Report {
 pub fn World.give_up(edit self) { @flight.abandon(:gave_up) }
 
 // Hands over the stains that have been made since the last call.
-pub fn World.take_stains(edit self) -> List<Stain> { replace(edit @wet_stains, []) }
+pub fn World.take_stains(edit self) -> List<Stain> {
+  claim identical(result, old @wet_stains) and @wet_stains.is_empty()
+
+  replace(edit @wet_stains, [])
+}
