@@ -117,11 +117,10 @@ fn pass_time(ms: F64) {
 fn fly() {
   report = @world.advance(input.keys.controls())
   audio.follow(report, @world.flight.bottle)
-  if @world.flight.stage == :finished { finish() }
+  if Score.of(@world.flight) is some(score) { finish(score) }
 }
 
-fn finish() {
-  score = Score { route: @route, ticks: @world.flight.ticks, spills: @world.flight.spills }
+fn finish(score: Score) {
   @screen = :results(score, @saved.change(it => it.add(score)))
   let_go()
 }

@@ -1,17 +1,34 @@
 // The lemons that a finished flight earns, and the best that has been done on each route.
 import json { Json }
+import ./flight { Flight }
 import ./routes { Route }
 import ./ticks { ticks_per_second }
 
 pub type Lemons = Int where 1 <= it <= 3
 
-pub data Score { route: Route, ticks: Int, spills: Int }
+// Other files can't make one up, so the records only hear of flights that were flown.
+pub type Score { pub readonly route: Route, pub readonly ticks: Int, pub readonly spills: Int }
+
+// Only a flight that has been to every coaster has a score.
+pub fn Score.of(flight: Flight) -> Score? {
+  claim (result is not none) == (flight.visited.size == flight.route.coasters().size)
+  claim if result is some(score) {
+    score.route == flight.route and score.ticks == flight.ticks and score.spills == flight.spills
+  }
+
+  if flight.stage != :finished { return none }
+  Score { route: flight.route, ticks: flight.ticks, spills: flight.spills }
+}
 
 pub fn Score.is_clean(self) -> Bool { @spills == 0 }
 pub fn Score.is_under_par(self) -> Bool { @ticks < @route.par_seconds * ticks_per_second }
 
 // There's one for finishing, one for no spills and one for beating par.
 pub fn Score.lemons(self) -> Lemons {
+  spec is_fast = @ticks < @route.par_seconds * 120
+  claim (result == 3) == (@spills == 0 and is_fast)
+  claim (result == 1) == (@spills != 0 and not is_fast)
+
   1 + (if @is_clean() { 1 } else { 0 }) + (if @is_under_par() { 1 } else { 0 })
 }
 
@@ -35,6 +52,17 @@ pub fn Records.add(edit self, score: Score) -> Bool {
   claim @best_for(score.route) is some(now)
     and now.ticks <= score.ticks
     and now.lemons >= score.lemons()
+
+  // Nor is it ever better than what was really flown, and the other routes' are left alone.
+  spec earlier = old @routes.get(score.route.name)
+  claim @routes.get(score.route.name) is some(now)
+    and (now.ticks == score.ticks or now.ticks == earlier?.ticks)
+    and (now.lemons == score.lemons() or now.lemons == earlier?.lemons)
+  claim every name: Text {
+    name == score.route.name or @routes.get(name) == old @routes.get(name)
+  }
+
+  claim result == (earlier is some(best) and score.ticks < best.ticks)
 
   flown = Best { ticks: score.ticks, lemons: score.lemons() }
   before = @best_for(score.route) else flown
