@@ -1,5 +1,5 @@
 import test_tabs { BrowserTab, TestColor, css, wait }
-import ./playing { hold, kitchen_color, open_game, open_menu }
+import ./playing { hold, kitchen_color, open_at_life_size, open_game, open_menu }
 
 with test_tabs
 
@@ -18,13 +18,6 @@ test "each coaster is drawn where it lies, in the color of its drink" {
   expect kitchen_color(tab, 740.0, 798.0) == (255, 143, 207)
   expect kitchen_color(tab, 185.0, 678.0) == (238, 51, 85)
   expect kitchen_color(tab, 835.0, 238.0) == (242, 143, 36)
-}
-
-// On a canvas of 1400 by 760, a close-up has one pixel for each unit, and the bottle is at y = 380.
-fn open_at_life_size() -> BrowserTab {
-  tab = open_game()
-  tab.resize(1400, 760 + 800 - tab.bounding_box(css("canvas")).height.round().to_int_clamped())
-  tab
 }
 
 // How far down a column of the canvas the lemonade begins.

@@ -20,6 +20,13 @@ pub fn open_game() -> BrowserTab {
   tab
 }
 
+// On a canvas of 1400 by 760, a close-up has one pixel for each unit, and the bottle is at y = 380.
+pub fn open_at_life_size() -> BrowserTab {
+  tab = open_game()
+  tab.resize(1400, 760 + 800 - tab.bounding_box(css("canvas")).height.round().to_int_clamped())
+  tab
+}
+
 pub fn hold(tab: BrowserTab, key: Str, time: Duration) {
   tab.key_down(key)
   wait(time)
@@ -49,7 +56,7 @@ pub fn kitchen_color(tab: BrowserTab, x: F64, y: F64) -> (Int, Int, Int) {
 }
 
 // Presses and lets go of whichever keys differ.
-fn change_keys(tab: BrowserTab, from: Controls, to: Controls) {
+pub fn change_keys(tab: BrowserTab, from: Controls, to: Controls) {
   for (key, was_down, is_down) in [
     ("left", from.turn == :left, to.turn == :left),
     ("right", from.turn == :right, to.turn == :right),
