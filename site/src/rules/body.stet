@@ -88,11 +88,15 @@ pub spec fn Body.touches_something_underneath(self) -> Bool {
   }
 }
 
+// Support runs out within 8 ticks, unless something underneath renews it.
+pub spec fn earns_its_support(before: Body, after: Body) -> Bool {
+  after.support == max(before.support - 1, 0)
+    or (after.support == 8 and before.touches_something_underneath())
+}
+
 // Moves on by one tick, with `push` as well as gravity. Returns the speed of the hardest bump.
 pub fn Body.advance(edit self, push: Point) -> F64 {
-  // Support runs out within 8 ticks, unless something underneath renews it.
-  claim @support == max(old @support - 1, 0)
-    or (@support == 8 and old @touches_something_underneath())
+  claim earns_its_support(old self, self)
 
   @velocity += (push + point(0.0, gravity) - @velocity * air_drag) * tick_seconds
 

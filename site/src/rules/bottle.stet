@@ -1,5 +1,5 @@
 // The whole rocket: a body, the drink in it, and the three keys that fly it.
-import ./body { Body, gravity }
+import ./body { Body, earns_its_support, gravity }
 import ./contents { Contents, Jet, Phase, full_liquid, full_thrust }
 import ./drinks { Drink }
 import ./geometry { Point, point, turned }
@@ -111,6 +111,7 @@ pub fn Bottle.advance(edit self, controls: Controls, wind: Point = point(0.0, 0.
 
   claim obeys_the_nozzle(old self, controls.is_cap_open, result.jet)
   claim keeps_every_unit(old self, result.jet, self)
+  claim earns_its_support(old @body, @body)
 
   jet = if controls.is_cap_open { @contents.vent(@phase_at_nozzle()) } else { Jet {} }
   impact = @move(controls.turn, jet, wind)
@@ -120,6 +121,7 @@ pub fn Bottle.advance(edit self, controls: Controls, wind: Point = point(0.0, 0.
 
 fn Bottle.move(edit self, turn: Turn, jet: Jet, wind: Point) -> F64 {
   claim identical(@contents, old @contents)
+  claim earns_its_support(old @body, @body)
 
   // The liquid doesn't feel its own shove as a jolt, or it would swing itself ever higher.
   if not @body.is_supported() {

@@ -177,6 +177,19 @@ test "a bottle is spent once it's dry, or too flat to lift itself" {
   expect dry.is_spent() and flat.is_spent()
 }
 
+test "as its gas is sighed away, a bottle is spent just when no shaking would let it hover" {
+  var bottle = drunk_down_to(each(400, 250), each(Drink.all))
+  while bottle.contents.pressure() > 500 {
+    var shaken = copy bottle
+    for _ in 0..1000 { shaken.contents.shake(100) }
+    expect bottle.is_spent() == (F64(shaken.contents.pressure()) < shaken.hover_pressure())
+    for _ in 0..10 { _ = shaken.contents.vent(:gas) }
+    bottle = shaken
+  }
+
+  expect bottle.is_spent()
+}
+
 test "with the cap shut, no rocking gets the bottle off the counter" (turns: List<Turn>) {
   var bottle = Bottle.fresh(:lemonade, on_counter)
   for turn in turns {

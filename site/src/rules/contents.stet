@@ -91,6 +91,11 @@ pub fn Contents.shake(edit self, effort: Effort) {
 
   claim @pressure() <= max(old @pressure(), @drink.top_pressure)
 
+  // The drink's liveliness sets how much, until the gas or the room runs out.
+  spec lively = effort * old @drink.liveliness
+  claim @free - old @free <= lively
+  claim @free - old @free == lively or @dissolved == 0 or @pressure() >= @drink.top_pressure - 1
+
   room = max(@drink.top_pressure * @headspace() / 1000 - @free, 0)
   freed = min(effort * @drink.liveliness, min(@dissolved, room))
   @dissolved -= freed

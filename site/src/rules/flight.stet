@@ -54,6 +54,7 @@ pub type Flight {
   }
   claim (@stage == :finished) == (@visited.size == @route.coasters().size)
   claim is_latest_stay(@stay, @past, @route.coasters())
+  claim has_lain_still(@past, @resting_ticks)
   claim is_support_earned(@bottle.body, @past)
   // Only a tick can touch the bottle or count a landing, whatever methods are added later.
   claim every pub method except [advance] {
@@ -115,12 +116,14 @@ pub spec fn is_poured(report: Report) -> Bool {
   report.event == :landed or report.event == :refilled
 }
 
-// This spells out the rule in its own numbers, so that it shares no slip with the code.
+// These two spell out the rule in their own numbers, so that they share no slip with the code.
+spec fn is_still(body: Body) -> Bool {
+  body.support > 0 and body.velocity.length() < 12.0 and body.spin.abs() < 0.25
+}
+
 spec fn rests_upright_on(body: Body, coaster: Coaster) -> Bool {
-  body.tilt.abs() <= 0.1
-    and body.support > 0
-    and body.velocity.length() < 12.0
-    and body.spin.abs() < 0.25
+  is_still(body)
+    and body.tilt.abs() <= 0.1
     and (body.position.x - coaster.ground.x).abs() <= 62.0
     and 0.0 < coaster.ground.y - body.position.y <= 72.0
 }
@@ -133,6 +136,12 @@ spec fn is_settled_on(snapshot: Snapshot, coaster: Coaster) -> Bool {
 pub spec fn has_stayed(past: [Snapshot], coaster: Coaster, ticks: Int) -> Bool {
   0 <= ticks <= past.size
     and every i in past.size - ticks..past.size { is_settled_on(past[i], coaster) }
+}
+
+spec fn has_lain_still(past: [Snapshot], ticks: Int) -> Bool {
+  0 <= ticks <= past.size and every i in past.size - ticks..past.size {
+    is_still(past[i].body) and not past[i].is_cap_open
+  }
 }
 
 // A stay is as long as the unbroken rest that it counts, no more and no less.
@@ -241,7 +250,7 @@ pub fn Flight.advance(edit self, controls: Controls) -> Report {
   // A bottle in play is lost to a hard bump, or else only if it could never fly again.
   claim (result.event is some(:burst(_)))
     == (result.impact > 300.0 and old @stage is :ready | :flying)
-  claim if result.event == :ran_flat { @bottle.is_spent() }
+  claim if result.event == :ran_flat { @bottle.is_spent() and has_lain_still(@past, 300) }
   claim if old @stage is :ready | :flying { (@stage is :spilled(_, _)) == (@spills > old @spills) }
 
   if @stage == :ready and controls != Controls {} { @stage = :flying }
@@ -329,6 +338,7 @@ fn Flight.mop_up(edit self, mishap: Mishap, ticks_left: Int) -> Report {
 
   @ticks += 1
   @stay = none
+  @resting_ticks = 0
   var report = Report { event: :replaced }
   if ticks_left > 1 {
     @stage = :spilled(mishap, ticks_left - 1)
@@ -336,7 +346,6 @@ fn Flight.mop_up(edit self, mishap: Mishap, ticks_left: Int) -> Report {
   } else {
     @stage = :flying
     @bottle = filled_at(@route.coasters()[@home])
-    @resting_ticks = 0
   }
 
   @past =

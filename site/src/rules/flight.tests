@@ -10,6 +10,10 @@ pub fn dropped(position: Point, tilt: F64 = 0.0, speed: F64 = 0.0) -> Flight {
   flight
 }
 
+pub fn throw_down(edit flight: Flight, position: Point) {
+  flight.bottle.body = Body { position, velocity: point(0.0, 400.0) }
+}
+
 pub fn drain(edit flight: Flight) { flight.bottle.contents.spill() }
 
 pub fn events_of(edit flight: Flight, ticks: Int, controls: Controls = Controls {}) -> List<Event> {
@@ -105,7 +109,7 @@ test "resting on the coaster doesn't take away the pressure that was shaken up t
 test "a hard landing bursts the bottle, and a new one is set out on the last coaster" {
   var flight = dropped(above_the_sill)
   _ = events_of(edit flight, 300)
-  flight.bottle.body = Body { position: point(185.0, 600.0), velocity: point(0.0, 400.0) }
+  throw_down(edit flight, point(185.0, 600.0))
   expect events_of(edit flight, 30) == [:burst(400_000)] and flight.bottle.contents.total() == 0
   expect events_of(edit flight, 600) == [:replaced]
   expect (flight.spills, flight.landings()) == (1, 1)
@@ -124,6 +128,14 @@ test "a dry bottle is given up after it has lain still, unless it's on a coaster
   drain(edit saved)
   expect events_of(edit stranded, 900) == [:ran_flat, :replaced] and stranded.spills == 1
   expect events_of(edit saved, 900) == [:landed] and saved.spills == 0
+}
+
+test "a dry bottle is given up 300 ticks after it was last stirred" {
+  var flight = dropped(point(1000.0, 920.0))
+  drain(edit flight)
+  expect events_of(edit flight, 250) == []
+  _ = flight.advance(Controls { is_cap_open: true })
+  expect events_of(edit flight, 299) == [] and events_of(edit flight, 1) == [:ran_flat]
 }
 
 test "giving up twice is one spill, and giving up before the start is none" {

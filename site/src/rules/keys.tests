@@ -1,3 +1,15 @@
+test control_for {
+  "ArrowLeft"  => some(:left)
+  "KeyA"       => some(:left)
+  "ArrowRight" => some(:right)
+  "KeyD"       => some(:right)
+  "Space"      => some(:cap)
+  "ArrowUp"    => some(:cap)
+  "KeyW"       => some(:cap)
+  "ArrowDown"  => none
+  "KeyR"       => none
+}
+
 test "the newer tilt key wins, and the older takes over when that's let go" {
   var keys = Keys()
   keys.press("ArrowLeft", :left)

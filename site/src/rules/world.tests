@@ -1,5 +1,9 @@
 import ./bottle { Turn }
+import ./drinks { Drink }
+import ./flight { dropped, events_of, throw_down }
+import ./geometry { point }
 import ./kitchen
+import ./pilot { Pilot }
 
 type Ticks = Int where 1 <= it <= 90
 
@@ -52,4 +56,33 @@ test "a bottle that's been given up lets nothing out, so its cap isn't drawn lif
   expect world.advance(Controls { is_cap_open: true }).jet.liquid > 0 and world.is_cap_open
   world.give_up()
   expect world.advance(Controls { is_cap_open: true }).jet.total() == 0 and not world.is_cap_open
+}
+
+test "a whole route leaves as much of each drink on the kitchen as was sprayed of it" {
+  var world = World.new(:breakfast), pilot = Pilot(), sprayed = Map<Drink, Int>()
+  while world.flight.stage != :finished {
+    drink = world.flight.bottle.contents.drink
+    sprayed.get_or_insert(drink, 0) += world.advance(pilot.steer(world.flight)).jet.liquid
+  }
+
+  for _ in 0..50 { _ = world.advance(Controls {}) }
+  expect sprayed.keys() == [:lemonade, :cream_soda, :cherryade] and world.spray.drops.is_empty()
+  for drink, liquid in sprayed {
+    expect liquid > 50_000
+    expect world.wet_stains.filter(stain => stain.drink == drink).sum(stain => stain.liquid)
+      == liquid
+  }
+}
+
+test "a burst stains the kitchen round the crash, with the drink that the bottle held" {
+  var flight = dropped(point(740.0, 720.0))
+  expect events_of(edit flight, 300) == [:landed]
+  crash = point(1560.0, 1220.0)
+  throw_down(edit flight, crash)
+  var world = world_of(flight)
+  for _ in 0..100 { _ = world.advance(Controls {}) }
+  expect world.wet_stains.sum(stain => stain.liquid) == 400_000
+  for stain in world.wet_stains {
+    expect stain.drink == :cream_soda and (stain.position - crash).length() < 320.0
+  }
 }
