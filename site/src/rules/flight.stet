@@ -53,6 +53,7 @@ pub type Flight {
     0 <= index < @route.coasters().size and not @visited[..i].has(index)
   }
   claim (@stage == :finished) == (@visited.size == @route.coasters().size)
+  // The counts that the code keeps agree with what really happened.
   claim is_latest_stay(@stay, @past, @route.coasters())
   claim has_lain_still(@past, @resting_ticks)
   claim is_support_earned(@bottle.body, @past)
@@ -193,6 +194,7 @@ pub fn Flight.advance(edit self, controls: Controls) -> Report {
     rests_upright_on(@bottle.body, @home_coaster()) and has_stayed(@past, @home_coaster(), 48)
   }
 
+  // A wall or a ceiling is nothing to land on.
   claim if is_poured(result) {
     any i in @past.size - 9..@past.size { @past[i].body.touches_something_underneath() }
   }
@@ -247,7 +249,7 @@ pub fn Flight.advance(edit self, controls: Controls) -> Report {
   claim @ticks == old @ticks + if @stage == :ready or old @stage == :finished { 0 } else { 1 }
   claim (@stage == :ready) == (old @stage == :ready and controls == Controls {})
 
-  // A bottle in play is lost to a hard bump, or else only if it could never fly again.
+  // A bottle in play is lost to a hard bump, or else only once it's spent and has lain still.
   claim (result.event is some(:burst(_)))
     == (result.impact > 300.0 and old @stage is :ready | :flying)
   claim if result.event == :ran_flat { @bottle.is_spent() and has_lain_still(@past, 300) }
