@@ -124,6 +124,14 @@ test "the bottle lifts off just above the pressure that the gauge marks, and not
   expect (bottle.body.velocity.y < 0.0) == is_above
 }
 
+test "a full bottle that has just reached the gauge's mark doesn't sink" {
+  var bottle = Bottle.fresh(:lemonade, on_counter)
+  while F64(bottle.contents.pressure()) < bottle.hover_pressure() { bottle.contents.shake(1) }
+  bottle.body = Body { position: in_open_air }
+  hold(edit bottle, open_cap, 1)
+  expect bottle.body.velocity.y <= 0.0
+}
+
 test "a bottle on its head sighs out gas, which barely pushes it" {
   var sighing = primed(:ginger_beer)
   sighing.body = Body { position: in_open_air, tilt: 3.1 }
