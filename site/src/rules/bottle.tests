@@ -1,3 +1,5 @@
+import ./contents { flat_at }
+
 const on_counter = point(430.0, 1000.0)
 const in_open_air = point(1100.0, 200.0)
 const open_cap = Controls { is_cap_open: true }
@@ -114,14 +116,26 @@ test "drink that swings round with a tipped bottle stays on the nozzle, and othe
   expect bottle.phase_at_nozzle() == :gas
 }
 
-test "the bottle lifts off just above the pressure that the gauge marks, and not below it" {
-  var bottle = Bottle.fresh(:lemonade, on_counter)
-  is_above = each(false, true)
-  wanted = bottle.hover_pressure() * (if is_above { 1.08 } else { 0.98 })
-  while F64(bottle.contents.pressure()) < wanted { bottle.contents.shake(1) }
-  bottle.body = Body { position: in_open_air }
-  hold(edit bottle, open_cap, 1)
-  expect (bottle.body.velocity.y < 0.0) == is_above
+// This is more than the last drops, which make less than a full jet.
+type Microliters = Int where 1000 <= it <= 400_000
+
+test "the gauge marks the least pressure that holds the bottle up, and one that can't reach it is spent" (
+  liquid: Microliters,
+) {
+  for pressure in 800..1800 {
+    var bottle = Bottle {
+      body: Body { position: in_open_air },
+      contents: flat_at(pressure, liquid),
+    }
+
+    is_enough = F64(pressure) >= bottle.hover_pressure()
+    expect bottle.is_spent() == not is_enough
+    hold(edit bottle, open_cap, 1)
+
+    // The mark doesn't count the drink that leaves in this tick, which is 0.04% of the weight.
+    sinking = bottle.body.velocity.y / (gravity * tick_seconds)
+    expect if is_enough { sinking <= 0.0 } else { sinking > -0.0004 }
+  }
 }
 
 test "a full bottle that has just reached the gauge's mark doesn't sink" {

@@ -4,6 +4,12 @@ fn shaken(drink: Drink) -> Contents {
   contents
 }
 
+// Lemonade that has no fizz left, so that shaking can't raise this pressure.
+pub fn flat_at(pressure: Int, liquid: Liquid) -> Contents {
+  free = (pressure * (capacity - liquid)).ceil_div(1000)
+  Contents { drink: :lemonade, liquid, dissolved: 0, free }
+}
+
 test "a fresh bottle has a third of a bar, and shaking brings it to its drink's top pressure" (
   drink: Drink,
 ) {
