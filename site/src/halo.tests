@@ -36,19 +36,19 @@ test "the gauge over the bottle is as long as the pressure, and green only when 
     pressure = twin.bottle().contents.pressure()
     pressures.push(pressure)
 
-    // A full bottle hovers at 1,603 millibars, and the dashboard's gauge has to agree.
-    is_enough = pressure >= 1603
+    // A full bottle hovers at 1,681 millibars, and the dashboard's gauge has to agree.
+    is_enough = pressure >= 1681
     color = if is_enough { green } else { coral }
     expect gauge_color(twin, 100) == color
     expect twin.tab.count(css(".gauge.weak")) == if is_enough { 0 } else { 1 }
-    if (pressure - 1603).abs() > 400 and pressure < 3700 {
+    if (pressure - 1681).abs() > 400 and pressure < 3700 {
       expect gauge_color(twin, pressure - 50) == color and gauge_color(twin, pressure + 250) == ink
     }
   }
 
-  expect pressures.any(it => 1450 < it < 1603) and pressures.any(it => 1603 <= it < 1750)
+  expect pressures.any(it => 1530 < it < 1681) and pressures.any(it => 1681 <= it < 1830)
   expect pressures.any(it => it > 3000) and twin.is_in_step()
-  expect [1450, 1603, 1750].map(millibars => gauge_color(twin, millibars).0 > 230)
+  expect [1530, 1681, 1830].map(millibars => gauge_color(twin, millibars).0 > 230)
     == [false, true, false]
 }
 

@@ -45,8 +45,8 @@ test "the gauges' bars are as long as their figures say" {
   track = tab.bounding_boxes(css(".track"))[0]
   expect widths.map(width => (width / track.width * 1000.0).round()) == [75.0, 1000.0, 1000.0]
 
-  // A full bottle hovers at 1.6 of lemonade's 4 bars.
-  expect ((tab.bounding_box(css(".mark")).x - track.x) / track.width).is_near(0.4, 0.005)
+  // A full bottle hovers at 1.68 of lemonade's 4 bars.
+  expect ((tab.bounding_box(css(".mark")).x - track.x) / track.width).is_near(0.42, 0.005)
 }
 
 test "a flight starts in a clean kitchen, lit for its own time of day" {

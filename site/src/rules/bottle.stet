@@ -1,6 +1,6 @@
 // The whole rocket: a body, the drink in it, and the three keys that fly it.
 import ./body { Body, earns_its_support, gravity }
-import ./contents { Contents, Jet, Phase, full_liquid, full_thrust }
+import ./contents { Contents, Jet, Phase, full_liquid, full_thrust, pressure_for }
 import ./drinks { Drink }
 import ./geometry { Point, point, turned }
 import ./shape
@@ -29,9 +29,6 @@ const push_per_thrust = 0.026
 // The weight of an empty bottle, where a full one's is 1.
 const empty_weight = 0.6
 
-// A jet's thrust is about this many times the pressure behind it, when it's liquid.
-const thrust_per_millibar = 6.0
-
 pub data Bottle { body: Body, slosh: Slosh = Slosh {}, contents: Contents }
 
 // What came out in a tick, and the speed of the hardest bump.
@@ -50,10 +47,8 @@ pub fn Bottle.fullness(self) -> F64 { F64(@contents.liquid) / F64(full_liquid) }
 
 fn Bottle.weight(self) -> F64 { empty_weight + (1.0 - empty_weight) * @fullness() }
 
-// The pressure at which a jet of liquid just holds the bottle up.
-pub fn Bottle.hover_pressure(self) -> F64 {
-  gravity * @weight() / push_per_thrust / thrust_per_millibar
-}
+// The least pressure at which a jet of liquid holds the bottle up.
+pub fn Bottle.hover_pressure(self) -> F64 { pressure_for(gravity * @weight() / push_per_thrust) }
 
 // Whether no amount of shaking could get the bottle off the ground again.
 pub fn Bottle.is_spent(self) -> Bool {

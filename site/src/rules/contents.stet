@@ -108,6 +108,10 @@ pub spec fn full_thrust(pressure: Int) -> Int {
   6 * pressure.isqrt() * pressure.isqrt()
 }
 
+// The least pressure that gives a jet of liquid this thrust. A jet's speed is the whole part of the
+// pressure's square root, so its thrust grows in steps.
+pub fn pressure_for(thrust: F64) -> F64 { (thrust / F64(liquid_flow)).sqrt().ceil().powi(2) }
+
 // Lifts the cap for one tick, while `phase` lies against the nozzle.
 pub fn Contents.vent(edit self, phase: Phase) -> Jet {
   // The bottle loses exactly what comes out.
