@@ -54,6 +54,14 @@ test "leaving the tab pauses the flight" {
   expect tab.is_visible(role(:dialog, "Paused")) and reading(tab, "Time") == "0:00.5"
 }
 
+test "Escape that's held down for a moment leaves the flight paused" {
+  tab = open_game()
+  tab.key_down("escape")
+  tab.key_repeat("escape")
+  tab.key_up("escape")
+  expect tab.is_visible(role(:dialog, "Paused"))
+}
+
 test "R takes a new bottle for one spill, however often it's pressed" {
   tab = open_game()
   tab.press("r")
