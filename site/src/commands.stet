@@ -14,6 +14,7 @@ pub const in_flight: List<Command<Action>> = [
 var listener = shortcuts.Listener()
 
 pub fn press_key(event: KeyEvent) {
+  if event.repeat { return }
   chosen = @listener.press(event, in_flight) else return
   match chosen {
     :pause => game.pause()
