@@ -1,5 +1,5 @@
-import test_tabs { BrowserTab, css, open_blank_tab, wait }
-import ./playing { reading }
+import test_tabs { BoundingBox, BrowserTab, css, open_blank_tab, wait }
+import ./playing { fly_whole_route, reading }
 
 with test_tabs
 
@@ -46,4 +46,24 @@ test "a touch that slides off its button, or is interrupted, doesn't stay held" 
   tab.finger_down("Tilt left", 20.0, 20.0)
   tab.cancel_touch()
   expect tab.count(css(".held")) == 0
+}
+
+// Taps the middle of a box, whatever is there now.
+fn stab(tab: BrowserTab, box: BoundingBox) {
+  tab.finger_down(css("main"), box.x + box.width / 2.0, box.y + box.height / 2.0)
+  tab.finger_up()
+}
+
+test "a thumb that's still flying when the results appear doesn't wipe the painted kitchen" {
+  set_time_limit(10m)
+  tab = open_on_phone()
+  cap = tab.bounding_box("Lift the cap")
+
+  // A small window is quicker to paint.
+  tab.resize(240, 360)
+  _ = fly_whole_route(tab, :breakfast)
+  tab.resize(360, 720)
+  wait(200ms)
+  stab(tab, cap)
+  expect tab.is_visible("Breakfast is served!")
 }
