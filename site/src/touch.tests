@@ -63,7 +63,17 @@ test "a thumb that's still flying when the results appear doesn't wipe the paint
   tab.resize(240, 360)
   _ = fly_whole_route(tab, :breakfast)
   tab.resize(360, 720)
-  wait(200ms)
-  stab(tab, cap)
-  expect tab.is_visible("Breakfast is served!")
+
+  // The layout decides which button is under a thumb, so none of them may take a tap yet.
+  for _ in 0..2 {
+    wait(350ms)
+    for box in tab.bounding_boxes(css("button")) + [cap] {
+      stab(tab, box)
+      expect tab.is_visible("Breakfast is served!") and tab.downloads().is_empty()
+    }
+  }
+
+  wait(500ms)
+  stab(tab, tab.bounding_box("Next: Teatime"))
+  expect reading(tab, "Coasters") == "0 of 4"
 }
