@@ -17,7 +17,7 @@ It's a web page that draws on a 2D canvas, written in Stet. Stet's pages are exp
 | R | Take a new bottle, which counts as a spill. |
 | Esc, M | Pause, and turn the sound on or off. |
 
-A touch screen gets three buttons in place of the keys.
+A touch screen gets three buttons in place of the keys. The results appear where those were, so their buttons take no taps or clicks for the first second.
 
 - The bottle flies cap down, on two straws. *Upright* means standing on those, and a fallen bottle can be picked up with a tilt key.
 - The mark on the pressure gauge is what it takes to hover. Pressure falls as the drink goes, so a long hop needs some waggling on the way.

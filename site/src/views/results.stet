@@ -5,14 +5,25 @@ import ../rules/routes { Route }
 import ../rules/scores { Score }
 import ./lemons { Lemon }
 
+// How long a player may go on flying before they see that the flight is over.
+const reaction_time = 1s
+
 pub view Results(score: Score, is_record: Bool) {
+  // The buttons appear where the touch buttons were, and most of them wipe the painted kitchen.
+  var is_unnoticed = true
+
+  task wait_for_player {
+    await sleep(reaction_time)
+    @is_unnoticed = false
+  }
+
   next_route = Route.all.get(Int(score.route) + 1)
   spills = if score.is_clean() { "No spills" } else { score.spills.with_noun("spill", "spills") }
   par =
     "{if score.is_under_par() { "Under" } else { "Not under" }} {score.route.par_seconds} seconds"
 
   // The heading takes the focus, so that a last stab at Space doesn't press a button.
-  <section class="panel arriving" aria-label="Results">
+  <section class="panel arriving" class.unnoticed={@is_unnoticed} aria-label="Results">
     <hgroup>
       <h1 tabindex="-1" autofocus>"{score.route.title} is served!"</h1>
       <p>
