@@ -15,11 +15,14 @@ pub type World {
   // The age at which gas last came out.
   pub readonly last_sigh: Int? = none,
 }
+  // The world keeps every stain of the flight, since a canvas can be wiped at any time.
+  claim liquid_in(@wet_stains) == @spray.stuck
   // The page has only these methods, and only a tick can touch the bottle or count a landing.
   claim every pub method except [advance] {
     identical(@flight.bottle, old @flight.bottle)
       and @flight.visited == old @flight.visited
       and identical(@spray, old @spray)
+      and identical(@wet_stains, old @wet_stains)
   }
 
 pub fn World.new(route: Route) -> World {
@@ -51,7 +54,10 @@ pub fn World.advance(edit self, controls: Controls) -> Report {
     == old @spray.liquid()
       + result.jet.liquid
       + if result.event is some(:burst(liquid)) { liquid } else { 0 }
-  claim liquid_in(@wet_stains) - liquid_in(old @wet_stains) == @spray.stuck - old @spray.stuck
+
+  // A stain that has been made stays as it is.
+  claim @wet_stains.size >= old @wet_stains.size
+  claim every i, stain in old @wet_stains { identical(@wet_stains[i], stain) }
 
   drink = @flight.bottle.contents.drink
   @is_cap_open = controls.is_cap_open and @flight.stage is :ready | :flying
