@@ -30,8 +30,8 @@ HELPERS = """
     pen.drawImage(canvas, 0, 0)
     return pen.getImageData(0, 0, canvas.width, canvas.height).data
   }
-  window.changed = (one, other) =>
-    one.filter((value, i) => Math.abs(value - other[i]) > 16).length / one.length
+  window.changed = (one, other, slack) =>
+    one.filter((value, i) => Math.abs(value - other[i]) > slack).length / one.length
 """
 
 
@@ -110,15 +110,15 @@ def check(browser, address):
     browser.key("keyDown", "ArrowUp")
     assert browser.becomes_true("reading('Lemonade') < 360")
     browser.key("keyDown", "Escape")
-    assert browser.becomes_true("changed(await look(), await look()) == 0")
+    assert browser.becomes_true("changed(await look(), await look(), 0) == 0")
     browser.run("window.before = await look()")
 
     browser.call("Browser.crashGpuProcess")
     if not browser.becomes_true("resets > 0"):
         skip("This Chromium doesn't keep its canvases on the GPU.")
-    difference = "changed(before, await look())"
-    assert browser.becomes_true(f"{difference} < 0.002"), \
-        f"{browser.run(difference):.0%} of the picture was lost in the reset"
+    difference = "changed(before, await look(), 16)"
+    assert browser.becomes_true(f"{difference} < 0.0002"), \
+        f"{browser.run(difference):.2%} of the picture was lost in the reset"
 
 
 class QuietFiles(http.server.SimpleHTTPRequestHandler):

@@ -20,7 +20,7 @@ test "a whole breakfast ends in a painted kitchen, a score, a picture and a reco
 
   tenths = world.flight.ticks / 12
   time = "0:{tenths / 10}.{tenths % 10}"
-  mess = (world.wet_stains.sum(stain => stain.liquid) + 999) / 1000
+  mess = (world.stains.sum(stain => stain.liquid) + 999) / 1000
   expect tab.texts(css("hgroup > *"))
     == ["Breakfast is served!", "You left {mess} ml of soda on the kitchen."]
   expect tab.texts(css(".time > *")) == [time, "New best"]
@@ -28,7 +28,7 @@ test "a whole breakfast ends in a painted kitchen, a score, a picture and a reco
   expect tab.count(css(".lemon.earned")) == 3 and tab.is_visible("Next: Teatime")
 
   // The last hop was flown on cherryade, so its biggest stain is red. The fridge wall is clean.
-  stains = world.wet_stains.filter(stain => stain.drink == :cherryade and not stain.is_puddle)
+  stains = world.stains.filter(stain => stain.drink == :cherryade and not stain.is_puddle)
   biggest = stains.max_by(stain => stain.radius) else panic("the last hop left stains")
   (red, green, _) = kitchen_color(tab, biggest.position.x, biggest.position.y)
   expect red > 200 and green < 110

@@ -34,7 +34,9 @@ live saved = storage.slot("lemonade-lander", Records {})
 var pilot = Pilot()
 var camera = Camera { focus: World.new(:breakfast).flight.bottle.body.position, closeness: 1.0 }
 var picture = mural.new_canvas()
-var is_picture_stale = true
+
+// How many of the world's stains are on the picture, or none if it has to be drawn from the start.
+var painted_stains: Int? = none
 
 // Time that has passed but is less than a whole tick, in thousandths of a tick.
 var spare_time = 0
@@ -52,7 +54,7 @@ fn begin(chosen: Route, next_screen: Screen) {
   @screen = next_screen
   @world = World.new(chosen)
   @pilot = Pilot()
-  @is_picture_stale = true
+  @painted_stains = none
   @spare_time = 0
   let_go()
 }
@@ -83,6 +85,9 @@ task pause_on_blur {
 }
 
 pub fn run(canvas: HTMLCanvasElement) {
+  // A reset of the graphics driver leaves a canvas blank.
+  @picture.on_contextrestored(_ => @painted_stains = none)
+
   var last_frame = await Window.next_frame()
   loop {
     paint_picture()
@@ -94,9 +99,9 @@ pub fn run(canvas: HTMLCanvasElement) {
 }
 
 fn paint_picture() {
-  if @is_picture_stale { mural.draw_clean(@picture, @route) }
-  @is_picture_stale = false
-  mural.add_stains(@picture, @world.take_stains())
+  if @painted_stains is none { mural.draw_clean(@picture, @route) }
+  mural.add_stains(@picture, @world.stains[(@painted_stains else 0)..])
+  @painted_stains = @world.stains.size
 }
 
 fn pass_time(ms: F64) {

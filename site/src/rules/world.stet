@@ -4,11 +4,11 @@ import ./flight { Flight, Report, accounts_for_contents, has_stayed, is_poured, 
 import ./routes { Route }
 import ./spray { Spray, Stain, liquid_in }
 
-// `wet_stains` are the ones that haven't been painted yet, and `age` counts every tick.
+// `stains` are in the order that they were made, and `age` counts every tick.
 pub type World {
   pub readonly flight: Flight,
   pub readonly spray: Spray = Spray(),
-  pub readonly wet_stains: List<Stain> = [],
+  pub readonly stains: List<Stain> = [],
   pub readonly age: Int = 0,
   // Whether the cap is drawn lifted.
   pub readonly is_cap_open: Bool = false,
@@ -16,13 +16,13 @@ pub type World {
   pub readonly last_sigh: Int? = none,
 }
   // The world keeps every stain of the flight, since a canvas can be wiped at any time.
-  claim liquid_in(@wet_stains) == @spray.stuck
+  claim liquid_in(@stains) == @spray.stuck
   // The page has only these methods, and only a tick can touch the bottle or count a landing.
   claim every pub method except [advance] {
     identical(@flight.bottle, old @flight.bottle)
       and @flight.visited == old @flight.visited
       and identical(@spray, old @spray)
-      and identical(@wet_stains, old @wet_stains)
+      and identical(@stains, old @stains)
   }
 
 pub fn World.new(route: Route) -> World {
@@ -56,8 +56,8 @@ pub fn World.advance(edit self, controls: Controls) -> Report {
       + if result.event is some(:burst(liquid)) { liquid } else { 0 }
 
   // A stain that has been made stays as it is.
-  claim @wet_stains.size >= old @wet_stains.size
-  claim every i, stain in old @wet_stains { identical(@wet_stains[i], stain) }
+  claim @stains.size >= old @stains.size
+  claim every i, stain in old @stains { identical(@stains[i], stain) }
 
   drink = @flight.bottle.contents.drink
   @is_cap_open = controls.is_cap_open and @flight.stage is :ready | :flying
@@ -67,17 +67,10 @@ pub fn World.advance(edit self, controls: Controls) -> Report {
     @spray.burst(@flight.bottle.body.position, drink, liquid)
   }
 
-  @wet_stains.append(@spray.advance())
+  @stains.append(@spray.advance())
   @age += 1
   if report.jet.free > 0 { @last_sigh = @age }
   report
 }
 
 pub fn World.give_up(edit self) { @flight.abandon(:gave_up) }
-
-// Hands over the stains that have been made since the last call.
-pub fn World.take_stains(edit self) -> List<Stain> {
-  claim identical(result, old @wet_stains) and @wet_stains.is_empty()
-
-  replace(edit @wet_stains, [])
-}

@@ -28,11 +28,11 @@ test "whatever keys are mashed, the drink that leaves the bottle is the drink on
   var world = primed(route), lost = 0, painted = 0
   for (turn, is_cap_open, ticks) in presses {
     for _ in 0..ticks {
-      before = world.flight.bottle.contents.liquid
+      (before, old_stains) = (world.flight.bottle.contents.liquid, world.stains.size)
       report = world.advance(Controls { turn, is_cap_open })
       is_refill = report.event is some(:landed | :refilled | :replaced)
       if not is_refill { lost += before - world.flight.bottle.contents.liquid }
-      painted += world.take_stains().sum(stain => stain.liquid)
+      painted += world.stains[old_stains..].sum(stain => stain.liquid)
       expect painted + world.spray.drops.sum(drop => drop.liquid) == lost
       expect not kitchen.is_solid(world.flight.bottle.body.position)
     }
@@ -69,8 +69,7 @@ test "a whole route leaves as much of each drink on the kitchen as was sprayed o
   expect sprayed.keys() == [:lemonade, :cream_soda, :cherryade] and world.spray.drops.is_empty()
   for drink, liquid in sprayed {
     expect liquid > 50_000
-    expect world.wet_stains.filter(stain => stain.drink == drink).sum(stain => stain.liquid)
-      == liquid
+    expect world.stains.filter(stain => stain.drink == drink).sum(stain => stain.liquid) == liquid
   }
 }
 
@@ -81,8 +80,8 @@ test "a burst stains the kitchen round the crash, with the drink that the bottle
   throw_down(edit flight, crash)
   var world = world_of(flight)
   for _ in 0..100 { _ = world.advance(Controls {}) }
-  expect world.wet_stains.sum(stain => stain.liquid) == 400_000
-  for stain in world.wet_stains {
+  expect world.stains.sum(stain => stain.liquid) == 400_000
+  for stain in world.stains {
     expect stain.drink == :cream_soda and (stain.position - crash).length() < 320.0
   }
 }
