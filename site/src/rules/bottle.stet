@@ -58,36 +58,36 @@ pub fn Bottle.is_spent(self) -> Bool {
 // The rules of one tick have names, so that the flight and the world can claim them too.
 
 // Whatever lies against the nozzle is what comes out, and sets the thrust. Only the last of the
-// drink can make less than a full jet.
+// drink can make less than a full jet, and it leaves at the full speed.
 pub spec fn obeys_the_nozzle(before: Bottle, is_cap_open: Bool, jet: Jet) -> Bool {
   (liquid, pressure) = (before.contents.liquid, before.contents.pressure())
   if not is_cap_open or pressure == 0 { return jet == Jet {} }
   match before.phase_at_nozzle() {
     :liquid => jet.liquid > 0
       and jet.free == 0
+      and jet.dissolved == before.contents.dissolved * jet.liquid / liquid
+      and jet.speed == pressure.isqrt()
       and (jet.thrust() == full_thrust(pressure) or jet.liquid == liquid)
       and jet.thrust() <= full_thrust(pressure)
     :gas => jet.free > 0
       and jet.liquid == 0
       and jet.dissolved == 0
+      and jet.speed == pressure.isqrt()
       and jet.thrust() * 10 <= full_thrust(pressure)
   }
 }
 
 // Drink and gas are each still in the bottle or else in the jet. The only other change is that
-// shaking frees dissolved gas, which it does whenever there's some to free and room for it.
+// shaking frees dissolved gas, at the drink's own rate, until the gas or the room runs out.
 pub spec fn keeps_every_unit(before: Bottle, jet: Jet, after: Bottle) -> Bool {
   (was, now) = (before.contents, after.contents)
   freed = was.dissolved - jet.dissolved - now.dissolved
-  is_shaken = after.slosh.effort() > 0
+  lively = after.slosh.effort() * was.drink.liveliness
   now.drink == was.drink
     and now.liquid == was.liquid - jet.liquid
     and now.free == was.free - jet.free + freed
-    and (freed == 0 or (is_shaken and freed > 0))
-    and (freed > 0
-      or not is_shaken
-      or now.dissolved == 0
-      or now.pressure() >= now.drink.top_pressure - 1)
+    and 0 <= freed <= lively
+    and (freed == lively or now.dissolved == 0 or now.pressure() >= now.drink.top_pressure - 1)
 }
 
 pub fn Bottle.advance(edit self, controls: Controls, wind: Point = point(0.0, 0.0)) -> Outcome {

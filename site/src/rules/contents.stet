@@ -59,7 +59,11 @@ pub fn Contents.fresh(drink: Drink) -> Contents {
 pub fn Contents.total(self) -> Int { @liquid + @dissolved + @free }
 
 // Whether nothing has left the bottle since it was filled.
-pub fn Contents.is_full(self) -> Bool { @total() == full_liquid + @drink.gas }
+pub fn Contents.is_full(self) -> Bool {
+  claim result == (@liquid == 400_000 and @dissolved + @free == @drink.gas)
+
+  @total() == full_liquid + @drink.gas
+}
 
 fn Contents.headspace(self) -> Int { capacity - @liquid }
 
@@ -135,6 +139,7 @@ pub fn Contents.vent(edit self, phase: Phase) -> Jet {
   }
 
   // What comes out sets the thrust. Gas has at most a tenth of the push of a full jet of liquid.
+  claim if result.total() > 0 { result.speed == old @pressure().isqrt() }
   claim if phase == :liquid and @liquid > 0 { result.thrust() == full_thrust(old @pressure()) }
   claim if phase == :gas { result.thrust() * 10 <= full_thrust(old @pressure()) }
 
