@@ -64,6 +64,10 @@ pub type Flight {
       and @home == old @home
       and identical(@past, old @past)
   }
+  // Nor can any of them improve the score.
+  claim every pub method except [advance] {
+    @route == old @route and @ticks == old @ticks and @spills >= old @spills
+  }
 
 pub fn Flight.new(route: Route) -> Flight {
   claim result.route == route and result.stage == :ready and result.visited == [0]

@@ -23,6 +23,12 @@ pub fn Score.of(flight: Flight) -> Score? {
 pub fn Score.is_clean(self) -> Bool { @spills == 0 }
 pub fn Score.is_under_par(self) -> Bool { @ticks < @route.par_seconds * ticks_per_second }
 
+// The results show each of those as a lemon of its own, so it's not enough that they add up.
+claim every score: Score {
+  score.is_clean() == (score.spills == 0)
+    and score.is_under_par() == (score.ticks < score.route.par_seconds * 120)
+}
+
 // There's one for finishing, one for no spills and one for beating par.
 pub fn Score.lemons(self) -> Lemons {
   spec is_fast = @ticks < @route.par_seconds * 120

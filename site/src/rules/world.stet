@@ -73,4 +73,8 @@ pub fn World.advance(edit self, controls: Controls) -> Report {
   report
 }
 
-pub fn World.give_up(edit self) { @flight.abandon(:gave_up) }
+pub fn World.give_up(edit self) {
+  claim @flight.spills == old @flight.spills + if old @flight.stage == :flying { 1 } else { 0 }
+
+  @flight.abandon(:gave_up)
+}
