@@ -1,5 +1,6 @@
 import test_tabs { becomes_true, css, open_blank_tab, role, wait }
-import ./playing { fly_whole_route, kitchen_color, open_game, open_menu, reading }
+import ./playing { fly_to_the_end, kitchen_color, open_game, open_menu, reading }
+import ./rules/world { World }
 
 with test_tabs
 
@@ -13,7 +14,7 @@ test "a whole breakfast ends in a painted kitchen, a score, a picture and a reco
 
   // A small window is quicker to paint, and there are hundreds of keys to press.
   tab.resize(320, 240)
-  world = fly_whole_route(tab, :breakfast)
+  world = fly_to_the_end(tab, World.new(:breakfast))
   tab.resize(1280, 800)
   tab.press("space")
   wait(5s)

@@ -2,7 +2,6 @@
 import test_tabs { BrowserTab, css, open_tab, wait }
 import ./rules/bottle { Controls }
 import ./rules/pilot { Pilot, reaction_ticks }
-import ./rules/routes { Route }
 import ./rules/world { World }
 
 // At this rate a frame is six ticks.
@@ -68,8 +67,9 @@ pub fn change_keys(tab: BrowserTab, from: Controls, to: Controls) {
 }
 
 // Flies the page by its keys, as the autopilot flies a world of its own, and returns that world.
-pub fn fly_whole_route(tab: BrowserTab, route: Route) -> World {
-  var world = World.new(route), pilot = Pilot(), held = Controls {}, frames = 0
+// The two have to start out the same.
+pub fn fly_to_the_end(tab: BrowserTab, take world: World) -> World {
+  var pilot = Pilot(), held = Controls {}, frames = 0
   while world.flight.stage != :finished {
     controls = pilot.steer(world.flight)
     if controls != held {

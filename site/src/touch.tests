@@ -1,5 +1,7 @@
-import test_tabs { BoundingBox, BrowserTab, css, open_blank_tab, wait }
-import ./playing { fly_whole_route, reading }
+import test_tabs { BoundingBox, BrowserTab, css, open_blank_tab, role, wait }
+import ./playing { fly_to_the_end, hold, reading }
+import ./rules/bottle { Controls }
+import ./rules/world { World }
 
 with test_tabs
 
@@ -54,14 +56,24 @@ fn stab(tab: BrowserTab, box: BoundingBox) {
   tab.finger_up()
 }
 
-test "a thumb that's still flying when the results appear doesn't wipe the painted kitchen" {
+fn finish_with_a_spill(tab: BrowserTab) {
+  var world = World.new(:breakfast)
+  hold(tab, "left", 50ms)
+  for _ in 0..6 { _ = world.advance(Controls { turn: :left }) }
+  tab.press("r")
+  world.give_up()
+  _ = fly_to_the_end(tab, world)
+}
+
+// A whole route is slow to fly, so this one flight checks two things.
+test "the results show which lemon a spill cost, and a thumb that's still flying doesn't wipe them" {
   set_time_limit(10m)
   tab = open_on_phone()
   cap = tab.bounding_box("Lift the cap")
 
   // A small window is quicker to paint.
   tab.resize(240, 360)
-  _ = fly_whole_route(tab, :breakfast)
+  finish_with_a_spill(tab)
   tab.resize(360, 720)
 
   // The layout decides which button is under a thumb, so none of them may take a tap yet.
@@ -73,7 +85,15 @@ test "a thumb that's still flying when the results appear doesn't wipe the paint
     }
   }
 
+  expect tab.texts(css("li:has(.earned)")) == ["Every coaster", "Under 40 seconds"]
+  expect tab.texts(css("li:not(:has(.earned))")) == ["1 spill"]
+
+  // A first finish has no earlier time to beat.
+  expect tab.texts(css(".time > *")).size == 1
+
   wait(500ms)
   stab(tab, tab.bounding_box("Next: Teatime"))
   expect reading(tab, "Coasters") == "0 of 4"
+  tab.reload()
+  expect tab.is_visible(role(:img, "2 of 3 lemons"))
 }
