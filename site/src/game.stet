@@ -116,7 +116,7 @@ fn pass_time(ms: F64) {
     }
   }
 
-  @camera.ease_toward(wanted_camera(), ms / 1000.0)
+  @camera.ease_toward(Camera.following(@world.flight), ms / 1000.0)
 }
 
 fn fly() {
@@ -145,11 +145,4 @@ fn demonstrate() {
   if Window.matches_media("(prefers-reduced-motion: reduce)") { return }
   _ = @world.advance(@pilot.steer(@world.flight))
   if @world.age > @world.flight.ticks + encore_ticks { show_menu(@route) }
-}
-
-// The camera looks a little ahead of the bottle. Before and after a flight it shows the whole room.
-fn wanted_camera() -> Camera {
-  body = @world.flight.bottle.body
-  is_close = @world.flight.stage is not (:ready | :finished)
-  Camera { focus: body.position + body.velocity * 0.5, closeness: if is_close { 1.0 } else { 0.0 } }
 }

@@ -36,8 +36,7 @@ pub fn Twin.hold(edit self, controls: Controls, frames: Int) {
   wait(50ms * frames)
   for _ in 0..frames {
     for _ in 0..6 { _ = @world.advance(controls) }
-    body = @world.flight.bottle.body
-    @camera.ease_toward(Camera { focus: body.position + body.velocity * 0.5, closeness: 1.0 }, 0.05)
+    @camera.ease_toward(Camera.following(@world.flight), 0.05)
   }
 }
 

@@ -1,4 +1,5 @@
 // Which part of the kitchen is on the screen.
+import ./flight { Flight }
 import ./geometry { Point, point }
 import ./kitchen
 
@@ -14,6 +15,13 @@ pub data Camera { focus: Point, closeness: F64 }
 
 // A place in the kitchen is drawn at `place * scale + offset`.
 pub data Framing { scale: F64, offset: Point, screen: Point }
+
+// The camera looks a little ahead of the bottle. Before and after a flight it shows the whole room.
+pub fn Camera.following(flight: Flight) -> Camera {
+  body = flight.bottle.body
+  is_close = flight.stage is not (:ready | :finished)
+  Camera { focus: body.position + body.velocity * 0.5, closeness: if is_close { 1.0 } else { 0.0 } }
+}
 
 pub fn Camera.ease_toward(edit self, wanted: Camera, seconds: F64) {
   @focus = @focus.mix(wanted.focus, 1.0 - (-4.0 * seconds).exp())

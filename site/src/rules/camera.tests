@@ -1,3 +1,6 @@
+import ./pilot { Pilot }
+import ./routes { Route }
+
 type Pixels = Int where 200 <= it <= 4000
 type Percent = Int where 0 <= it <= 100
 
@@ -24,4 +27,18 @@ test "on any screen, a close-up shows its focus and nothing outside the kitchen"
   expect -0.01 < seen.x < screen.x + 0.01 and -0.01 < seen.y < screen.y + 0.01
   expect framing.offset.x < 0.01 and framing.offset.y < 0.01
   expect far_corner.x > screen.x - 0.01 and far_corner.y > screen.y - 0.01
+}
+
+test "the whole bottle stays in sight on every route, even on a phone" {
+  var flight = Flight.new(each(Route.all)), pilot = Pilot()
+  screen = each(point(360.0, 500.0), point(667.0, 297.0), point(1920.0, 1000.0))
+  var camera = Camera.following(flight)
+  while flight.stage != :finished {
+    _ = flight.advance(pilot.steer(flight))
+    camera.ease_toward(Camera.following(flight), 1.0 / 120.0)
+    for part in [point(0.0, -55.0), point(-36.0, 56.0), point(36.0, 56.0)] {
+      seen = camera.framing(screen).on_screen(flight.bottle.body.place_of(part))
+      expect 0.0 <= seen.x <= screen.x and 0.0 <= seen.y <= screen.y
+    }
+  }
 }
