@@ -47,6 +47,24 @@ test "lying on a coaster isn't a landing, until the bottle is picked up" {
   expect events_of(edit flight, 200) == [:landed]
 }
 
+type Degrees = Int where -180 <= it <= 180
+
+test "however it has fallen on any coaster, the bottle can be stood up again" (degrees: Degrees) {
+  for route in Route.all {
+    for coaster in route.coasters() {
+      var flight = dropped(coaster.ground - point(0.0, 76.0), tilt: F64(degrees).to_radians())
+      _ = events_of(edit flight, 360)
+      for _ in 0..600 {
+        tilt = flight.bottle.body.tilt
+        if tilt.abs() < 0.1 { break }
+        _ = flight.advance(Controls { turn: if tilt > 0.0 { :left } else { :right } })
+      }
+
+      expect flight.bottle.body.tilt.abs() < 0.1 and flight.spills == 0
+    }
+  }
+}
+
 test "leaning on a coaster, or dribbling on it, isn't a landing" {
   var flight = dropped(above_the_sill)
   controls = each(Controls { turn: :right }, Controls { is_cap_open: true })
@@ -120,6 +138,22 @@ test "a hard landing bursts the bottle, and a new one is set out on the last coa
 test "a landing just under the bursting speed is survived" {
   var flight = dropped(above_the_sill, speed: 285.0)
   expect events_of(edit flight, 600) == [:landed]
+}
+
+test "a wall or a ceiling bursts the bottle at the same speed as the floor does" {
+  (position, toward) = each(
+    (point(44.0, 500.0), point(-1.0, 0.0)),
+    (point(2046.0, 820.0), point(1.0, 0.0)),
+    (point(450.0, 59.0), point(0.0, -1.0)),
+    (point(1540.0, 1226.0), point(0.0, 1.0)),
+  )
+
+  speed = each(290.0, 315.0)
+  var flight = dropped(position)
+  flight.bottle.body.velocity = toward * speed
+  _ = events_of(edit flight, 4)
+  expect flight.spills == if speed > 300.0 { 1 } else { 0 }
+  expect flight.bottle.body.velocity.dot(toward) < 150.0
 }
 
 test "a dry bottle is given up after it has lain still, unless it's on a coaster" {
