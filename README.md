@@ -8,6 +8,18 @@ It's a web page that draws on a 2D canvas, written in Stet. Stet's pages are exp
     stet prove          # proves the claims
     stet test           # runs the tests, which need Chromium and take a few minutes
 
+With `--scripts`, the tests also reset a browser's graphics, which needs Python 3.10 or later.
+
+## Open questions for the owner
+
+The spec doesn't settle these.
+
+- **Should a skid burst the bottle?** Only the speed straight into a surface counts, and the feet are tacky. So a bottle that skims upright onto a coaster at twice the bursting speed stops dead, and lands. It could burst or topple instead.
+- **Should a wedged bottle be given up by itself?** One that falls between the cake and the fridge, or between the toaster and the wall, may not stand up again, though the advice still says to hold a tilt key. R is the way out. The advice could say so, or the game could count the spill unasked.
+- **Should the clutter be solid just where it's drawn?** Each piece is solid as the box round it, so the bottle can hit the air over the cat's back or the teapot's spout. Each could be several smaller boxes.
+- **Should the last picture be kept?** Unless it's saved, it's gone after Again, Next, Menu or a reload, with no question asked. The browser could keep the latest one for each route.
+- **Should R and M work in a pause?** The pause dialog lists them as help for the flight, and they do nothing until it's closed.
+
 ## How to play
 
 | Keys | What they do |
@@ -17,10 +29,12 @@ It's a web page that draws on a 2D canvas, written in Stet. Stet's pages are exp
 | R | Take a new bottle, which counts as a spill. |
 | Esc, M | Pause, and turn the sound on or off. |
 
+Holding R, Esc or M down does no more than pressing it once.
+
 A touch screen gets three buttons in place of the keys. The results appear where those were, so their buttons take no taps or clicks for the first second.
 
-- The bottle flies cap down, on two straws. *Upright* means standing on those, and a fallen bottle can be picked up with a tilt key.
-- The mark on the pressure gauge is what it takes to hover. Pressure falls as the drink goes, so a long hop needs some waggling on the way.
+- The bottle flies cap down, on two straws. *Upright* means standing on those, and a fallen bottle can be picked up with a tilt key, unless it's wedged.
+- The mark on the pressure gauge is what a jet of drink takes to hover. Pressure falls as the drink goes, so a long hop needs some waggling on the way.
 - To land, rest upright on a coaster for 0.4 seconds, with the cap shut. Any stir starts that wait again. Any order will do. A coaster that you've already visited refills the bottle again, and a refill always starts at low pressure.
 - Furniture and clutter with a dark outline are solid, and hitting them too fast bursts the bottle. A burst or a flat bottle is a spill, and a new one is set out on your last coaster. Until then the keys do nothing, and the cap stays shut.
 - There are three routes. Each gives a lemon for finishing, one for no spills and one for beating its par. The browser keeps your best time and your most lemons.
@@ -34,14 +48,14 @@ The game moves in ticks, 120 to a second. The page can change a flight only by m
 **Proved,** for every tick and whatever the keys:
 
 - **What lies against the nozzle is what comes out.** With the cap lifted and any pressure, something comes out. It's only drink, with the gas that's dissolved in it, if drink is at the nozzle, and only gas if gas is. With the cap shut, nothing does. Working out which one lies there is only tested.
-- **What comes out sets the thrust.** A jet of drink has the full thrust for its pressure, except for the last drops, and gas has at most a tenth of that. There's no thrust without spending something, and letting something out never raises the pressure. Turning thrust into motion is only tested.
+- **What comes out sets the thrust.** A jet of drink has the full speed for its pressure, and the full thrust too except for the last drops, and gas has at most a tenth of that. There's no thrust without spending something, and letting something out never raises the pressure. Turning thrust into motion is only tested.
 - **Shaking only frees gas that was still dissolved,** unit for unit, at the drink's own rate, until the gas or the room runs out. Nothing else frees any, and the pressure is never past the drink's limit. How hard the keys shake the drink is only tested.
 - **The total never grows between refills,** and nothing vanishes. Drink and gas are each still in the bottle or came out of the nozzle, unless the bottle burst and lost everything. A refill is a full bottle of the coaster's drink, and comes only from resting on that coaster, or as the new bottle after a spill.
-- **A landing counts only when the bottle rests upright,** for 48 ticks in a row with the cap shut: on that coaster, supported, all but still, and within six degrees of vertical. Such a rest always does count, unless the bottle bursts or has been spilled. On a coaster that's been visited it's a refill, unless the bottle is still full from there.
+- **A landing counts only when the bottle rests upright,** for 48 ticks in a row with the cap shut: on that coaster, supported, all but still, and within 5.7 degrees of vertical. Such a rest always does count, unless the bottle bursts or has been spilled. On a coaster that's been visited it's a refill, unless the bottle is still full from there.
 - **Only something underneath supports the bottle,** and for at most eight ticks after it was touched, so a wall or a ceiling is never landed on. A new bottle starts out supported. Where the bottle's parts are, and that the top of a solid does support it, are only tested.
 - No coaster counts twice, and a flight is finished exactly when it has been to them all.
 - A bottle bursts exactly when a bump in play is too hard, and is given up for flat only when it's spent and has lain still for 2.5 seconds. Each counts as one spill. Measuring the bump, and judging what's spent, are only tested.
-- All the drink that's sprayed or burst out is in the air or has become a stain. That each drop comes down, where it does and which drink it shows are only tested.
+- All the drink that's sprayed or burst out is in the air or has become a stain, and the flight keeps every stain. That each drop comes down, where it does and which drink it shows are only tested.
 
 **Also proved:**
 
@@ -55,12 +69,14 @@ These are about calls that return. Most sums and indexes are proved to fit, and 
 
 - The drink that's drawn covers the nozzle just when drink would come out, as it sloshes too, and the cap is drawn as the rules have it. The tests read the canvas of a page that's played by key presses, and leave out the moments when the surface is within six pixels of the neck.
 - The gauge over the bottle is as long as the pressure, and green only when that's enough to hover. The landing ring fills with the rest, and the warning shows before a bursting speed.
+- The mark is the least pressure that holds the bottle up, however full it is, and a bottle that can't reach it is spent.
 - Waggling builds pressure without toppling the bottle. Sloshing turns it in the air, and can uncover the nozzle.
-- The bottle's middle never gets into anything solid, and a new bottle does come after a spill.
+- The bottle's middle never gets into anything solid, a bottle that has fallen on a coaster can be stood up, and a new bottle does come after a spill.
 - Every route can be finished under par with no spills, by an autopilot that has only the three keys. It also flies behind the menu.
-- The page: its keys, gauges, advice, pausing, touch buttons and records, some pixels of the kitchen, and one whole route that's flown by key presses.
+- The page: its keys and their repeats, gauges, advice, pausing, touch buttons and records, some pixels of the kitchen, and one whole route that's flown by key presses, with a spill and without.
+- The kitchen and its stains come back after the browser's graphics are reset.
 
-**Neither:** how it sounds, which nobody has listened to, and how hard it is for a person. The pace was tuned by giving the autopilot slow reactions. No test reads the colors of the dashboard's bars, or the results of a flight that lost a lemon.
+**Neither:** how it sounds, which nobody has listened to, and how hard it is for a person. The pace was tuned by giving the autopilot slow reactions. No test reads the sound, or the colors of the dashboard's bars.
 
 ## Where things are
 
@@ -68,5 +84,6 @@ These are about calls that return. Most sums and indexes are proved to fit, and 
 - site/src/art draws on the canvas, and site/src/views has the menu, the gauges and the results.
 - site/src/game.stet has the state and the frame loop, and app.stet has the page.
 - site/src/twin.tests plays the page beside a world of its own, so that a test can compare the canvas with the rules.
+- test/graphics_reset.py drives a Chromium of its own, since a page test can't reset the graphics.
 
 The page uses Stet's look, icons, dialog and shortcuts. It leaves out toasts, since the advice is one line that follows the flight and not a pile of notices. The three flying keys don't go through shortcuts, which reports a press but not a release.
