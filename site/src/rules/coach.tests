@@ -1,5 +1,6 @@
+import math { pi }
 import ./bottle { Controls }
-import ./flight { drain, dropped, events_of }
+import ./flight { drain, dropped, events_of, knock_over }
 import ./geometry { point }
 import ./world { world_of }
 
@@ -38,4 +39,84 @@ test "an empty bottle is pointed to a new one, by key or by touch" {
   drain(edit flight)
   expect advice(world_of(flight)) == "There's nothing left to fly on. R brings a new bottle."
   expect advice(world_of(flight), is_touch: true).ends_with("Pause for a new bottle.")
+}
+
+const only_upright = "Only upright counts. Hold ← to stand up."
+const stuck = "Stuck? Hold ← to stand up, or press R for a new bottle."
+
+fn pass(edit world: World, ticks: Int, controls: Controls = Controls {}) {
+  for _ in 0..ticks { _ = world.advance(controls) }
+}
+
+fn lies_fallen(world: World) -> Bool {
+  body = world.flight.bottle.body
+  body.is_supported() and body.is_toppled()
+}
+
+// Goes on to the first tick at which the bottle lies fallen on something.
+fn let_fall(edit world: World) {
+  for _ in 0..600 {
+    _ = world.advance(Controls {})
+    if lies_fallen(world) { return }
+  }
+
+  panic("it never fell")
+}
+
+fn on_its_side() -> World {
+  var world = world_of(dropped(point(1000.0, 950.0), tilt: 1.6))
+  let_fall(edit world)
+  world
+}
+
+test "a bottle that has lain fallen for three seconds is offered a new one, until it's stood up" {
+  var world = on_its_side()
+  pass(edit world, 120)
+  expect advice(world) == only_upright
+  pass(edit world, 239)
+  expect advice(world) == only_upright
+  pass(edit world, 1)
+  expect advice(world) == stuck
+  pass(edit world, 120)
+  expect advice(world) == stuck and world.flight.spills == 0
+  expect advice(world, is_touch: true) == "Stuck? Hold ← to stand up, or pause for a new bottle."
+
+  pass(edit world, 150, Controls { turn: :left })
+  expect not world.flight.bottle.body.is_toppled()
+  expect not advice(world).contains("to stand up")
+
+  var flight = copy world.flight
+  knock_over(edit flight)
+  world = world_of(flight)
+  let_fall(edit world)
+  pass(edit world, 359)
+  expect advice(world) == only_upright
+  pass(edit world, 1)
+  expect advice(world) == stuck
+}
+
+test "a wedged bottle is offered a new one at every tick, while its player holds the key" {
+  (position, tilt) = each((point(2055.0, 880.0), pi), (point(60.0, 830.0), pi / 2.0))
+  var world = world_of(dropped(position, tilt: tilt))
+  let_fall(edit world)
+  pass(edit world, 360)
+  var controls = Controls {}
+  for tick in 0..11 * 120 {
+    if tick == 120 {
+      controls.turn = if advice(world).contains("←") { :left } else { :right }
+    }
+
+    expect world.flight.bottle.body.is_toppled() and advice(world).starts_with("Stuck?")
+    _ = world.advance(controls)
+  }
+
+  expect world.flight.spills == 0
+  world.give_up()
+  for _ in 0..600 {
+    expect not advice(world).contains("Stuck?")
+    _ = world.advance(Controls {})
+  }
+
+  expect world.flight.spills == 1 and world.flight.stage == :flying
+  expect world.flight.bottle.contents.is_full()
 }

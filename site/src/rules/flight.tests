@@ -14,6 +14,10 @@ pub fn throw_down(edit flight: Flight, position: Point) {
   flight.bottle.body = Body { position, velocity: point(0.0, 400.0) }
 }
 
+pub fn knock_over(edit flight: Flight) {
+  flight.bottle.body = Body { position: flight.bottle.body.position, tilt: 1.6 }
+}
+
 pub fn drain(edit flight: Flight) { flight.bottle.contents.spill() }
 
 pub fn events_of(edit flight: Flight, ticks: Int, controls: Controls = Controls {}) -> List<Event> {
