@@ -1,6 +1,6 @@
 // The one line of advice that's most use to the player now.
 import ./drinks { Drink }
-import ./flight { Mishap }
+import ./flight { Mishap, has_been_down }
 import ./world { World }
 
 // At the pressure that just hovers, the bottle can't climb, so the coach asks for some more.
@@ -10,6 +10,15 @@ const pressure_margin = 1.3
 const reading_ticks = 150
 
 pub fn advice(world: World, is_touch: Bool = false) -> Text {
+  spec is_long_down = world.flight.stage == :flying and has_been_down(world.flight.past, 360)
+  spec has_just_sighed = world.last_sigh is some(then) and world.age - then < 150
+
+  // A bottle that has lain fallen for 3 seconds is offered a new one, until it's up or spilled.
+  claim if is_long_down and not has_just_sighed { result.ends_with(" a new bottle.") }
+
+  // No other is called stuck.
+  claim if result.starts_with("Stuck?") { is_long_down }
+
   flight = world.flight
   match flight.stage {
     :ready => "Waggle ← and → to shake up some pressure."

@@ -1,7 +1,9 @@
 import math { pi }
-import ./bottle { Controls }
+import random
+import ./bottle { Controls, Turn }
 import ./flight { drain, dropped, events_of, knock_over }
 import ./geometry { point }
+import ./kitchen { Prop }
 import ./world { world_of }
 
 test "a landing introduces the new drink" {
@@ -119,4 +121,38 @@ test "a wedged bottle is offered a new one at every tick, while its player holds
 
   expect world.flight.spills == 1 and world.flight.stage == :flying
   expect world.flight.bottle.contents.is_full()
+}
+
+// The bottle is let go over each piece of clutter, where it's likeliest to be wedged.
+test "whatever the keys, Stuck? shows from 3 seconds after a fall until the bottle is up or spilled" (
+  seed: u8,
+) {
+  set_time_limit(120s)
+  var dice = random.new(seed)
+  for prop in Prop.all {
+    x = (prop.bounds.middle().x + F64(dice.between(-90, 90))).clamp(70.0, 2330.0)
+    tilt = F64(dice.between(-180, 180)).to_radians()
+    var world = world_of(dropped(point(x, max(prop.bounds.top - 75.0, 70.0)), tilt: tilt))
+    var controls = Controls {}, fell_at: Int? = none
+    for tick in 0..900 {
+      if tick > 300 and tick % 60 == 0 {
+        controls = Controls { turn: Turn.all[dice.below(3)], is_cap_open: dice.chance(0.1) }
+      }
+
+      if dice.chance(0.0005) { world.give_up() }
+      _ = world.advance(controls)
+      bottle = world.flight.bottle
+      if world.flight.stage != :flying or bottle.body.tilt.abs() <= 0.5 {
+        fell_at = none
+      } else if fell_at is none and bottle.body.is_supported() {
+        fell_at = tick
+      }
+
+      said = advice(world)
+      if said.starts_with("Only gas!") or said.starts_with("There's nothing left") { continue }
+      arrow = if bottle.body.tilt > 0.0 { "←" } else { "→" }
+      expect (said == "Stuck? Hold {arrow} to stand up, or press R for a new bottle.")
+        == (fell_at is some(then) and tick - then >= 360)
+    }
+  }
 }

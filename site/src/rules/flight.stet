@@ -149,6 +149,18 @@ spec fn has_lain_still(past: [Snapshot], ticks: Int) -> Bool {
   }
 }
 
+// Whether tick `first` left the bottle lying fallen on something, and it has been neither up nor
+// spilled since.
+spec fn is_down_since(past: [Snapshot], first: Int) -> Bool {
+  0 <= first < past.size
+    and past[first].body.support > 0
+    and every i in first..past.size { past[i].is_in_play and past[i].body.tilt.abs() > 0.5 }
+}
+
+pub spec fn has_been_down(past: [Snapshot], ticks: Int) -> Bool {
+  any first in 0..past.size - ticks { is_down_since(past, first) }
+}
+
 // A stay is as long as the unbroken rest that it counts, no more and no less.
 spec fn is_latest_stay(stay: Stay?, past: [Snapshot], coasters: [Coaster]) -> Bool {
   every index, coaster in coasters {
