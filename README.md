@@ -15,7 +15,6 @@ With `--scripts`, the tests also reset a browser's graphics, which needs Python 
 The spec doesn't settle these.
 
 - **Should a skid burst the bottle?** Only the speed straight into a surface counts, and the feet are tacky. So a bottle that skims upright onto a coaster at twice the bursting speed stops dead, and lands. It could burst or topple instead.
-- **Should a wedged bottle be given up by itself?** One that falls between the cake and the fridge, or between the toaster and the wall, may not stand up again, though the advice still says to hold a tilt key. R is the way out. The advice could say so, or the game could count the spill unasked.
 - **Should the clutter be solid just where it's drawn?** Each piece is solid as the box round it, so the bottle can hit the air over the cat's back or the teapot's spout. Each could be several smaller boxes.
 - **Should the last picture be kept?** Unless it's saved, it's gone after Again, Next, Menu or a reload, with no question asked. The browser could keep the latest one for each route.
 - **Should R and M work in a pause?** The pause dialog lists them as help for the flight, and they do nothing until it's closed.
@@ -34,6 +33,7 @@ Holding R, Esc or M down does no more than pressing it once.
 A touch screen gets three buttons in place of the keys. The results appear where those were, so their buttons take no taps or clicks for the first second.
 
 - The bottle flies cap down, on two straws. *Upright* means standing on those, and a fallen bottle can be picked up with a tilt key, unless it's wedged.
+- Three seconds after the bottle first lies fallen on something, the advice asks "Stuck?" and offers a new bottle. It stays, whatever the keys, until the bottle is up or spilled. Only the advice about a sigh, or about having nothing left to fly on, comes first. A wedged bottle is never given up for you, unless it's gone flat.
 - The mark on the pressure gauge is what a jet of drink takes to hover. Pressure falls as the drink goes, so a long hop needs some waggling on the way.
 - To land, rest upright on a coaster for 0.4 seconds, with the cap shut. Any stir starts that wait again. Any order will do. A coaster that you've already visited refills the bottle again, and a refill always starts at low pressure.
 - Furniture and clutter with a dark outline are solid, and hitting them too fast bursts the bottle. A burst or a flat bottle is a spill, and a new one is set out on your last coaster. Until then the keys do nothing, and the cap stays shut.
@@ -55,6 +55,7 @@ The game moves in ticks, 120 to a second. The page can change a flight only by m
 - **Only something underneath supports the bottle,** and for at most eight ticks after it was touched, so a wall or a ceiling is never landed on. A new bottle starts out supported. Where the bottle's parts are, and that the top of a solid does support it, are only tested.
 - No coaster counts twice, and a flight is finished exactly when it has been to them all.
 - A bottle bursts exactly when a bump in play is too hard, and is given up for flat only when it's spent and has lain still for 2.5 seconds. Each counts as one spill. Measuring the bump, and judging what's spent, are only tested.
+- A bottle that has lain fallen for 360 ticks is offered a new one, until it's up or spilled, except for 150 ticks after a sigh. No other bottle is called stuck. Fallen means leaning more than 28.6 degrees, and only the first of those ticks needs support. The rest of the wording, and noting the time of a sigh, are only tested.
 - All the drink that's sprayed or burst out is in the air or has become a stain, and the flight keeps every stain. That each drop comes down, where it does and which drink it shows are only tested.
 
 **Also proved:**

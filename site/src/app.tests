@@ -1,5 +1,5 @@
 import test_tabs { becomes_true, css, wait }
-import ./playing { hold, open_game, reading, waggle }
+import ./playing { hold, open_game, reading, topple, waggle }
 
 with test_tabs
 
@@ -52,4 +52,18 @@ test "the coach leads a beginner from waggling to a splat, and on to a new bottl
   expect [reading(tab, "Lemonade"), reading(tab, "Spills")] == ["0 ml", "1"]
   wait(2s)
   expect [reading(tab, "Lemonade"), reading(tab, "Spills")] == ["400 ml", "1"]
+}
+
+test "the coach offers a new bottle to a player who stays down, until they stand up" {
+  set_time_limit(120s)
+  tab = open_game()
+  tab.resize(320, 480)
+  topple(tab)
+  wait(2s)
+  expect tab.texts(css(".coach")) == ["Only upright counts. Hold ← to stand up."]
+  wait(3s)
+  expect tab.texts(css(".coach")) == ["Stuck? Hold ← to stand up, or press R for a new bottle."]
+  hold(tab, "left", 1500ms)
+  expect tab.texts(css(".coach")) == ["Lift the cap with Space. Short bursts are best."]
+  expect reading(tab, "Spills") == "0"
 }

@@ -39,6 +39,19 @@ pub fn waggle(tab: BrowserTab, times: Int) {
   }
 }
 
+// Hops a little way up from the first coaster, and comes down fallen to the right.
+pub fn topple(tab: BrowserTab) {
+  waggle(tab, 8)
+  wait(1s)
+  tab.key_down("space")
+  wait(200ms)
+  tab.key_down("right")
+  wait(150ms)
+  tab.key_up("space")
+  wait(500ms)
+  tab.key_up("right")
+}
+
 // The dashboard's reading under a name.
 pub fn reading(tab: BrowserTab, name: Str) -> Text {
   position = tab.texts(css(".dashboard dt")).find(name) else panic("nothing is called {name}")

@@ -1,5 +1,5 @@
 import test_tabs { BoundingBox, BrowserTab, css, open_blank_tab, role, wait }
-import ./playing { fly_to_the_end, hold, reading }
+import ./playing { fly_to_the_end, hold, reading, topple }
 import ./rules/bottle { Controls }
 import ./rules/world { World }
 
@@ -48,6 +48,18 @@ test "a touch that slides off its button, or is interrupted, doesn't stay held" 
   tab.finger_down("Tilt left", 20.0, 20.0)
   tab.cancel_touch()
   expect tab.count(css(".held")) == 0
+}
+
+test "a stuck player with no R key is sent to the pause for a new bottle" {
+  set_time_limit(120s)
+  tab = open_on_phone()
+  topple(tab)
+  wait(5s)
+  expect tab.texts(css(".coach")) == ["Stuck? Hold ← to stand up, or pause for a new bottle."]
+  tab.tap("Pause")
+  tab.tap("New bottle")
+  wait(2s)
+  expect reading(tab, "Spills") == "1" and not tab.has_text(css(".coach"), "Stuck?")
 }
 
 // Taps the middle of a box, whatever is there now.

@@ -123,6 +123,22 @@ test "a wedged bottle is offered a new one at every tick, while its player holds
   expect world.flight.bottle.contents.is_full()
 }
 
+test "a sigh, or having nothing left to fly on, comes before being stuck" {
+  var world = on_its_side()
+  pass(edit world, 480)
+  expect advice(world) == stuck
+
+  var dry = copy world.flight
+  drain(edit dry)
+  expect advice(world_of(dry)) == "There's nothing left to fly on. R brings a new bottle."
+
+  while world.last_sigh is none { pass(edit world, 1, Controls { is_cap_open: true }) }
+  pass(edit world, 149)
+  expect advice(world) == "Only gas! The drink has to lie against the nozzle."
+  pass(edit world, 1)
+  expect advice(world) == stuck
+}
+
 // The bottle is let go over each piece of clutter, where it's likeliest to be wedged.
 test "whatever the keys, Stuck? shows from 3 seconds after a fall until the bottle is up or spilled" (
   seed: u8,

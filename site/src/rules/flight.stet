@@ -44,6 +44,8 @@ pub type Flight {
   pub readonly stay: Stay? = none,
   // This counts a rest anywhere, and any way up.
   resting_ticks: Int = 0,
+  // The ticks since the bottle first lay fallen on something, unless it has been up since.
+  pub readonly fallen_ticks: Int? = none,
   // There's one for each tick on the clock. Only the claims read them, so they're never stored.
   pub readonly past: ProofOnly<List<Snapshot>> = proof_only([]),
 }
@@ -56,6 +58,7 @@ pub type Flight {
   // The counts that the code keeps agree with what really happened.
   claim is_latest_stay(@stay, @past, @route.coasters())
   claim has_lain_still(@past, @resting_ticks)
+  claim is_latest_fall(@fallen_ticks, @past)
   claim is_support_earned(@bottle.body, @past)
   // Only a tick can touch the bottle or count a landing, whatever methods are added later.
   claim every pub method except [advance] {
@@ -159,6 +162,13 @@ spec fn is_down_since(past: [Snapshot], first: Int) -> Bool {
 
 pub spec fn has_been_down(past: [Snapshot], ticks: Int) -> Bool {
   any first in 0..past.size - ticks { is_down_since(past, first) }
+}
+
+// The count goes back to the start of the fall, and no further.
+spec fn is_latest_fall(fallen_ticks: Int?, past: [Snapshot]) -> Bool {
+  start = if fallen_ticks is some(ticks) { past.size - 1 - ticks } else { past.size }
+  (fallen_ticks is none or is_down_since(past, start))
+    and every first in 0..start { not is_down_since(past, first) }
 }
 
 // A stay is as long as the unbroken rest that it counts, no more and no less.
@@ -287,6 +297,7 @@ fn Flight.fly(edit self, controls: Controls) -> Report {
   is_resting = @bottle.body.is_at_rest() and not controls.is_cap_open
   @resting_ticks = if is_resting { @resting_ticks + 1 } else { 0 }
   @stay = if is_resting { prolonged(@stay, coaster_stood_on(@bottle.body, @route)) } else { none }
+  @fallen_ticks = fall_counted(@fallen_ticks, @bottle.body)
   @past = proof_only(
     @past + [Snapshot { body: @bottle.body, is_cap_open: controls.is_cap_open, is_in_play: true }]
   )
@@ -299,6 +310,13 @@ fn prolonged(stay: Stay?, stood_on: Int?) -> Stay? {
     coaster,
     ticks: if stay is some(so_far) and so_far.coaster == coaster { so_far.ticks + 1 } else { 1 },
   }
+}
+
+// Struggling can lift a wedged bottle off what it lay on, so only the start needs support.
+fn fall_counted(fallen_ticks: Int?, body: Body) -> Int? {
+  if not body.is_toppled() { return none }
+  if fallen_ticks is some(ticks) { return ticks + 1 }
+  if body.is_supported() { 0 } else { none }
 }
 
 fn Flight.judge(edit self, impact: F64) -> Event? {
@@ -357,6 +375,7 @@ fn Flight.mop_up(edit self, mishap: Mishap, ticks_left: Int) -> Report {
   @ticks += 1
   @stay = none
   @resting_ticks = 0
+  @fallen_ticks = none
   var report = Report { event: :replaced }
   if ticks_left > 1 {
     @stage = :spilled(mishap, ticks_left - 1)
