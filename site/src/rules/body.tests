@@ -69,6 +69,13 @@ test "the top of anything solid supports the bottle, whichever way up it is" {
   expect touching.is_supported() and not hovering.is_supported()
 }
 
+test "a bottle that's let go over the cat or the teapot doesn't stop on the air above it" {
+  (position, on_air) = each((point(2345.0, 430.0), 453.0), (point(1835.0, 570.0), 593.0))
+  var body = Body { position }
+  _ = leave(edit body, 10)
+  expect body.is_at_rest() and body.position.y > on_air + 5.0
+}
+
 test "support lasts for eight ticks after the bottle has left the ground" {
   var body = Body { ..Body.standing_on(on_counter), position: point(430.0, 900.0) }
   for tick in 1..=20 {
