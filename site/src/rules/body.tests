@@ -8,6 +8,13 @@ fn leave(edit body: Body, seconds: Int) -> F64 {
   hardest
 }
 
+// The places that a bottle touches, once it has been let go upright and has come to rest.
+pub fn resting_places(position: Point) -> List<Point> {
+  var body = Body { position }
+  _ = leave(edit body, 10)
+  body.contacts().map(contact => body.position + contact.arm)
+}
+
 test "a bottle that stands on the counter stays where it is" {
   var body = Body.standing_on(on_counter)
   _ = leave(edit body, 10)
