@@ -15,7 +15,6 @@ With `--scripts`, the tests also reset a browser's graphics, which needs Python 
 The spec doesn't settle these.
 
 - **Should a skid burst the bottle?** Only the speed straight into a surface counts, and the feet are tacky. So a bottle that skims upright onto a coaster at twice the bursting speed stops dead, and lands. It could burst or topple instead.
-- **Should the clutter be solid just where it's drawn?** Each piece is solid as the box round it, so the bottle can hit the air over the cat's back or the teapot's spout. Each could be several smaller boxes.
 - **Should the last picture be kept?** Unless it's saved, it's gone after Again, Next, Menu or a reload, with no question asked. The browser could keep the latest one for each route.
 - **Should R and M work in a pause?** The pause dialog lists them as help for the flight, and they do nothing until it's closed.
 
@@ -36,7 +35,7 @@ A touch screen gets three buttons in place of the keys. The results appear where
 - Three seconds after the bottle first lies fallen on something, the advice asks "Stuck?" and offers a new bottle. It stays, whatever the keys, until the bottle is up or spilled. Only the advice about a sigh, or about having nothing left to fly on, comes first. A wedged bottle is never given up for you, unless it's gone flat.
 - The mark on the pressure gauge is what a jet of drink takes to hover. Pressure falls as the drink goes, so a long hop needs some waggling on the way.
 - To land, rest upright on a coaster for 0.4 seconds, with the cap shut. Any stir starts that wait again. Any order will do. A coaster that you've already visited refills the bottle again, and a refill always starts at low pressure.
-- Furniture and clutter with a dark outline are solid, and hitting them too fast bursts the bottle. A burst or a flat bottle is a spill, and a new one is set out on your last coaster. Until then the keys do nothing, and the cap stays shut.
+- Furniture and clutter with a dark outline are solid where they're drawn, to within 12 units, and hitting them too fast bursts the bottle. For scale, the bottle is about 120 units tall. A burst or a flat bottle is a spill, and a new one is set out on your last coaster. Until then the keys do nothing, and the cap stays shut.
 - There are three routes. Each gives a lemon for finishing, one for no spills and one for beating its par. The browser keeps your best time and your most lemons.
 
 ## The rules, and how they're checked
@@ -73,6 +72,7 @@ These are about calls that return. Most sums and indexes are proved to fit, and 
 - The mark is the least pressure that holds the bottle up, however full it is, and a bottle that can't reach it is spent.
 - Waggling builds pressure without toppling the bottle. Sloshing turns it in the air, and can uncover the nozzle.
 - The bottle's middle never gets into anything solid, a bottle that has fallen on a coaster can be stood up, and a new bottle does come after a spill.
+- What's solid agrees with what's drawn. The tests read each piece of clutter's outline from the canvas and compare it with the solids both ways, and look for a drawn edge all round the furniture and the room.
 - Every route can be finished under par with no spills, by an autopilot that has only the three keys. It also flies behind the menu.
 - The page: its keys and their repeats, gauges, advice, pausing, touch buttons and records, some pixels of the kitchen, and one whole route that's flown by key presses, with a spill and without.
 - The kitchen and its stains come back after the browser's graphics are reset.

@@ -1,5 +1,5 @@
 // A player steers by what they see, so what's solid has to agree with the canvas's dark outlines.
-import test_tabs { BrowserTab, css, wait }
+import test_tabs { BrowserTab, TestColor, css, wait }
 import ./playing { open_game }
 import ./rules/body { resting_places }
 import ./rules/geometry { Point, Rect, point, rect }
@@ -7,6 +7,7 @@ import ./rules/kitchen { Prop }
 
 with test_tabs
 
+const frame = TestColor { r: 255, g: 250, b: 240, a: 255 }
 const leeway = 12.0
 
 // An outline is 3.5 units wide, so a walk in steps of this size can't cross one.
@@ -23,15 +24,18 @@ fn open_whole_kitchen() -> BrowserTab {
   tab
 }
 
-fn is_dark(tab: BrowserTab, place: Point) -> Bool {
-  color = tab.color_at(css("canvas"), place.x + 50.0, place.y + 50.0)
-  color.r + color.g + color.b < 330
+fn color_at(tab: BrowserTab, place: Point) -> TestColor {
+  tab.color_at(css("canvas"), place.x + 50.0, place.y + 50.0)
 }
 
-fn is_near_an_outline(tab: BrowserTab, place: Point) -> Bool {
+fn is_dark(color: TestColor) -> Bool { color.r + color.g + color.b < 330 }
+
+// The side walls and the ceiling are drawn as the picture's frame, and not with an outline.
+fn is_near_an_edge(tab: BrowserTab, place: Point) -> Bool {
   for distance in 0..=12 by 2 {
     for direction in [point(0.0, 1.0), point(0.0, -1.0), point(1.0, 0.0), point(-1.0, 0.0)] {
-      if is_dark(tab, place + direction * F64(distance)) { return true }
+      color = color_at(tab, place + direction * F64(distance))
+      if is_dark(color) or color == frame { return true }
     }
   }
 
@@ -46,7 +50,7 @@ fn survey(tab: BrowserTab, area: Rect) -> (List<Point>, List<Point>) {
     place = point(area.left + F64(column) * stride, area.top + F64(row) * stride)
     if not area.contains(place) or seen.has((column, row)) { continue }
     seen.add((column, row))
-    if is_dark(tab, place) {
+    if is_dark(color_at(tab, place)) {
       outline.push(place)
     } else {
       air.push(place)
@@ -98,10 +102,10 @@ fn is_close(place: Point, others: [Point]) -> Bool {
   others.any(other => (other - place).length() <= leeway_at_a_step)
 }
 
-test "every edge of the furniture and of the floor is drawn" {
+test "every edge of the furniture and of the room is drawn" {
   set_time_limit(120s)
   tab = open_whole_kitchen()
-  room = rect(1.0, 1.0, kitchen.width - 1.0, kitchen.floor)
+  room = rect(0.0, 0.0, kitchen.width, kitchen.floor)
   for solid in kitchen.fixtures {
     for i in 0..=40 {
       (x, y) =
@@ -112,8 +116,7 @@ test "every edge of the furniture and of the floor is drawn" {
         point(solid.left, y),
         point(solid.right, y),
       ]
-      expect edges.filter(place => room.contains(place) and not is_near_an_outline(tab, place))
-        == []
+      expect edges.filter(place => room.contains(place) and not is_near_an_edge(tab, place)) == []
     }
   }
 }
@@ -122,5 +125,5 @@ test "a bottle that's let go over the cat or the teapot comes to rest on somethi
   set_time_limit(120s)
   tab = open_whole_kitchen()
   touched = resting_places(each(point(2345.0, 430.0), point(1835.0, 570.0)))
-  expect not touched.is_empty() and touched.all(place => is_near_an_outline(tab, place))
+  expect not touched.is_empty() and touched.all(place => is_near_an_edge(tab, place))
 }

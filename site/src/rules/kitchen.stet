@@ -35,6 +35,38 @@ pub table Prop | bounds: Rect {
   cat          | rect(2285.0, 515.0, 2385.0, 620.0)
 }
 
+// Where a prop is solid. Like its drawing, this is measured from the top left corner of its bounds,
+// and the two have to agree to within 12 units. Small notches are left out, as they'd catch a foot.
+table parts_of(prop: Prop) -> List<Rect> {
+  :toaster => [rect(32.0, 0.0, 102.0, 15.0), rect(1.0, 15.0, 134.0, 85.0)]
+  :books   => [rect(0.0, 6.0, 120.0, 125.0)]
+  :cactus  => [
+    rect(18.0, 1.0, 38.0, 62.0),   // trunk
+    rect(1.0, 17.0, 18.0, 46.0),   // left arm
+    rect(38.0, 10.0, 55.0, 37.0),  // right arm
+    rect(3.0, 62.0, 52.0, 105.0),  // pot
+  ]
+  :pot     => [rect(0.0, 0.0, 140.0, 30.0), rect(10.0, 30.0, 130.0, 85.0)]
+  :teapot  => [
+    rect(41.0, 1.0, 53.0, 14.0),   // knob
+    rect(26.0, 14.0, 68.0, 75.0),  // belly
+    rect(4.0, 21.0, 26.0, 56.0),   // spout
+    rect(68.0, 25.0, 88.0, 58.0),  // handle
+  ]
+  :cake    => [rect(5.0, 5.0, 95.0, 75.0)]
+  :cat     => [
+    rect(2.0, 6.0, 68.0, 56.0),     // head
+    rect(10.0, 39.0, 86.0, 105.0),  // body
+    rect(86.0, 54.0, 99.0, 105.0),  // rump
+  ]
+  else     => [rect(0.0, 0.0, prop.bounds.width(), prop.bounds.height())]
+}
+
+fn placed(part: Rect, prop: Prop) -> Rect {
+  (x, y) = (prop.bounds.left, prop.bounds.top)
+  rect(x + part.left, y + part.top, x + part.right, y + part.bottom)
+}
+
 // These are thick, so that nothing is fast enough to pass through one in a tick.
 const walls: List<Rect> = [
   rect(-500.0, floor, width + 500.0, floor + 500.0),
@@ -45,9 +77,10 @@ const walls: List<Rect> = [
 
 const furniture: List<Rect> = [counter, hood, chimney, table_top, fridge, sill]
 
-// These have level tops, where drink can pool. The props are rounder than their bounds.
+// These have level tops, where drink can pool. The props are rounder than their parts.
 pub const fixtures: List<Rect> = walls + furniture + shelves
 
-pub const solids: List<Rect> = fixtures + Prop.all.map(prop => prop.bounds)
+pub const solids: List<Rect> =
+  fixtures + Prop.all.flat_map(prop => parts_of(prop).map(part => placed(part, prop)))
 
 pub fn is_solid(place: Point) -> Bool { solids.any(solid => solid.contains(place)) }
