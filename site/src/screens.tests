@@ -1,5 +1,5 @@
 import test_tabs { css, role, wait }
-import ./playing { hold, open_game, open_menu, reading }
+import ./playing { hold, open_game, open_menu, reading, waggle }
 
 with test_tabs
 
@@ -100,6 +100,31 @@ test "the sound is turned off by its button or by M, and that's remembered" {
   expect tab.attribute("Sound", "aria-pressed") == "false"
   tab.press("m")
   expect tab.attribute("Sound", "aria-pressed") == "true"
+}
+
+test "in a pause, M switches the sound and R takes a new bottle, once there's a flight" {
+  tab = open_game()
+  waggle(tab, 1)
+  tab.press("escape")
+  tab.press("m")
+  expect tab.attribute("Sound", "aria-pressed") == "false"
+  expect tab.is_visible(role(:dialog, "Paused"))
+
+  tab.key_down("m")
+  for _ in 0..3 {
+    tab.key_repeat("m")
+    expect tab.attribute("Sound", "aria-pressed") == "true"
+  }
+
+  tab.key_up("m")
+  tab.press("r")
+  expect not tab.is_visible(role(:dialog, "Paused")) and reading(tab, "Spills") == "1"
+
+  tab.press("escape")
+  tab.click("Start again")
+  tab.press("escape")
+  tab.press("r")
+  expect tab.is_visible(role(:dialog, "Paused")) and reading(tab, "Spills") == "0"
 }
 
 test "clicking and typing at random breaks nothing" {
