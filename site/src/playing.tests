@@ -58,6 +58,11 @@ pub fn reading(tab: BrowserTab, name: Str) -> Text {
   tab.texts(css(".dashboard dd:not(.track)"))[position]
 }
 
+// Whether it's paused, whether the sound is on, and the spills.
+pub fn choices(tab: BrowserTab) -> (Int, Text?, Text) {
+  (tab.count(css("dialog")), tab.attribute("Sound", "aria-pressed"), reading(tab, "Spills"))
+}
+
 // The color at a place in the kitchen, while the whole of it is showing.
 pub fn kitchen_color(tab: BrowserTab, x: F64, y: F64) -> (Int, Int, Int) {
   canvas = tab.bounding_box(css("canvas"))

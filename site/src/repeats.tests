@@ -1,7 +1,7 @@
 // A key that's held down repeats, and a player can't tell how often it will.
-import test_tabs { BrowserTab, css, wait }
+import test_tabs { css, wait }
 import ./commands
-import ./playing { hold, open_game, reading }
+import ./playing { choices, hold, open_game }
 
 with test_tabs
 
@@ -9,11 +9,6 @@ with test_tabs
 const keys: List<Text> = commands.in_flight.map(command => "{command.keys}") + ["space", "enter"]
 
 type Occasion = in_flight | in_a_pause | just_before_a_pause
-
-// Whether it's paused, whether the sound is on, and the spills.
-fn choices(tab: BrowserTab) -> (Int, Text?, Text) {
-  (tab.count(css("dialog")), tab.attribute("Sound", "aria-pressed"), reading(tab, "Spills"))
-}
 
 fn choices_after(key: Str, occasion: Occasion, is_repeating: Bool) -> List<(Int, Text?, Text)> {
   tab = open_game()
