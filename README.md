@@ -16,7 +16,6 @@ The spec doesn't settle these.
 
 - **Should a skid burst the bottle?** Only the speed straight into a surface counts, and the feet are tacky. So a bottle that skims upright onto a coaster at twice the bursting speed stops dead, and lands. It could burst or topple instead.
 - **Should the last picture be kept?** Unless it's saved, it's gone after Again, Next, Menu or a reload, with no question asked. The browser could keep the latest one for each route.
-- **Should R and M work in a pause?** The pause dialog lists them as help for the flight, and they do nothing until it's closed.
 
 ## How to play
 
@@ -27,7 +26,7 @@ The spec doesn't settle these.
 | R | Take a new bottle, which counts as a spill. |
 | Esc, M | Pause, and turn the sound on or off. |
 
-Holding R, Esc or M down does no more than pressing it once.
+R and M work in a pause too. There M leaves the game paused, and R does just what the New bottle button does, which is nothing before the first flying key or while a new bottle is on its way. Holding R, Esc or M down does no more than pressing it once.
 
 A touch screen gets three buttons in place of the keys. The results appear where those were, so their buttons take no taps or clicks for the first second.
 
@@ -74,7 +73,7 @@ These are about calls that return. Most sums and indexes are proved to fit, and 
 - The bottle's middle never gets into anything solid, a bottle that has fallen on a coaster can be stood up, and a new bottle does come after a spill.
 - What's solid agrees with what's drawn. The tests read each piece of clutter's outline from the canvas and compare it with the solids both ways, and look for a drawn edge all round the furniture and the room.
 - Every route can be finished under par with no spills, by an autopilot that has only the three keys. It also flies behind the menu.
-- The page: its keys and their repeats, gauges, advice, pausing, touch buttons and records, some pixels of the kitchen, and one whole route that's flown by key presses, with a spill and without.
+- The page: its keys and their repeats, in flight and in a pause, its gauges, advice, pausing, touch buttons and records, some pixels of the kitchen, and one whole route that's flown by key presses, with a spill and without.
 - The kitchen and its stains come back after the browser's graphics are reset.
 
 **Neither:** how it sounds, which nobody has listened to, and how hard it is for a person. The pace was tuned by giving the autopilot slow reactions. No test reads the sound, or the colors of the dashboard's bars.

@@ -46,3 +46,21 @@ test "every key that the pause dialog lists works there, wherever the focus is" 
     :toggle_sound => (1, some("false"), spills)
   }
 }
+
+test "a key counts once in a pause and after it, however many pauses came before" {
+  tab = paused(:in_flight)
+  tab.press("escape")
+  tab.press("m")
+  expect choices(tab) == (0, some("false"), "0")
+  tab.press("escape")
+  tab.press("m")
+  expect choices(tab) == (1, some("true"), "0")
+}
+
+test "the browser's own shortcuts aren't taken for commands in a pause" {
+  tab = paused(:in_flight)
+  for keys in ["ctrl+m", "alt+m", "alt+r"] {
+    tab.press(keys)
+    expect choices(tab) == (1, some("true"), "0")
+  }
+}

@@ -27,6 +27,7 @@ pub type Screen = menu | playing | paused | results(score: Score, is_record: Boo
 pub var screen = Screen.menu
 pub var world = World.new(:breakfast)
 pub live route = @world.flight.route
+pub live can_give_up = @world.flight.stage == :flying
 pub live records = @saved.value
 
 live saved = storage.slot("lemonade-lander", Records {})
@@ -73,7 +74,12 @@ pub fn resume() {
   if @screen == :paused { @screen = :playing }
 }
 
-pub fn give_up() { @world.give_up() }
+// This also ends a pause.
+pub fn give_up() {
+  if not @can_give_up { return }
+  @world.give_up()
+  resume()
+}
 
 // Nobody is flying once another window has the keyboard, and a key that's let go there is never
 // reported.
