@@ -71,6 +71,7 @@ These are about calls that return. Most sums and indexes are proved to fit, and 
 - The mark is the least pressure that holds the bottle up, however full it is, and a bottle that can't reach it is spent.
 - Waggling builds pressure without toppling the bottle. Sloshing turns it in the air, and can uncover the nozzle.
 - The bottle's middle never gets into anything solid, a bottle that has fallen on a coaster can be stood up, and a new bottle does come after a spill.
+- The hardest bump decides a burst, whatever else the bottle is touching, and an upright skid can land.
 - What's solid agrees with what's drawn. The tests read each piece of clutter's outline from the canvas and compare it with the solids both ways, and look for a drawn edge all round the furniture and the room.
 - Every route can be finished under par with no spills, by an autopilot that has only the three keys. It also flies behind the menu.
 - The page: its keys and their repeats, in flight and in a pause, its gauges, advice, pausing, touch buttons and records, some pixels of the kitchen, and one whole route that's flown by key presses, with a spill and without.

@@ -107,3 +107,23 @@ test "however it's thrown, the bottle's middle never gets into anything solid" (
     expect not kitchen.is_solid(body.position)
   }
 }
+
+// In each place the bottle touches a surface across from it, and another above or below it.
+test "in a corner, the bump is the harder of the two, and neither softens the other" (
+  across: Speed,
+  down: Speed,
+) {
+  for (position, toward) in [
+    (point(1461.9, 1228.1), point(-1.0, 1.0)),
+    (point(2048.1, 1228.1), point(1.0, 1.0)),
+    (point(41.9, 56.9), point(-1.0, -1.0)),
+    (point(1178.1, 56.9), point(1.0, -1.0)),
+  ] {
+    velocity = point(F64(across), F64(down))
+    var body = Body { position, velocity }
+
+    // This push cancels the weight and the drag.
+    bump = body.advance(velocity * air_drag - point(0.0, gravity))
+    expect bump.is_near(max(max(velocity.x * toward.x, velocity.y * toward.y), 0.0), 0.001)
+  }
+}

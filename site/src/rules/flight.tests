@@ -160,6 +160,18 @@ test "a wall or a ceiling bursts the bottle at the same speed as the floor does"
   expect flight.bottle.body.velocity.dot(toward) < 150.0
 }
 
+test "a bottle that brushes the counter's side as it falls still bursts on the floor" {
+  var flight = dropped(point(1462.0, 1200.0), speed: 400.0)
+  expect events_of(edit flight, 30) is [:burst(_)] and flight.spills == 1
+  expect flight.bottle.body.position.y > 1220.0
+}
+
+test "an upright skid stops on its tacky feet, and can land, at twice the bursting speed" {
+  var flight = dropped(point(720.0, 737.0), speed: 50.0)
+  flight.bottle.body.velocity.x = 600.0
+  expect events_of(edit flight, 600) == [:landed] and flight.spills == 0
+}
+
 test "a dry bottle is given up after it has lain still, unless it's on a coaster" {
   var stranded = dropped(point(1000.0, 920.0)), saved = dropped(above_the_sill)
   drain(edit stranded)
