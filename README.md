@@ -75,6 +75,7 @@ These are about calls that return. Most sums and indexes are proved to fit, and 
 - What's solid agrees with what's drawn. The tests read each piece of clutter's outline from the canvas and compare it with the solids both ways, and look for a drawn edge all round the furniture and the room.
 - Every route can be finished under par with no spills, by an autopilot that has only the three keys. It also flies behind the menu.
 - The page: its keys and their repeats, in flight and in a pause, its gauges, advice, pausing, touch buttons and records, some pixels of the kitchen, and one whole route that's flown by key presses, with a spill and without.
+- The saved picture shows the kitchen and its stains. The test reads some pixels from the file.
 - The kitchen and its stains come back after the browser's graphics are reset.
 
 **Neither:** how it sounds, which nobody has listened to, and how hard it is for a person. The pace was tuned by giving the autopilot slow reactions. No test reads the sound, or the colors of the dashboard's bars.
@@ -85,6 +86,7 @@ These are about calls that return. Most sums and indexes are proved to fit, and 
 - site/src/art draws on the canvas, and site/src/views has the menu, the gauges and the results.
 - site/src/game.stet has the state and the frame loop, and app.stet has the page.
 - site/src/twin.tests plays the page beside a world of its own, so that a test can compare the canvas with the rules.
+- site/src/png_reader.tests decodes the saved picture for its test.
 - test/graphics_reset.py drives a Chromium of its own, since a page test can't reset the graphics.
 
 The page uses Stet's look, icons, dialog and shortcuts. It leaves out toasts, since the advice is one line that follows the flight and not a pile of notices. The three flying keys don't go through shortcuts, which reports a press but not a release.

@@ -1,11 +1,26 @@
-import test_tabs { becomes_true, css, open_blank_tab, role, wait }
+import test_tabs { BrowserTab, becomes_true, css, open_blank_tab, role, wait }
 import ./playing { fly_to_the_end, kitchen_color, open_game, open_menu, reading }
+import ./png_reader { Picture }
 import ./rules/world { World }
 
 with test_tabs
 
 const old_records =
   `{"routes":{"breakfast":{"ticks":9000,"lemons":1},"midnight":{"ticks":8100,"lemons":2}}}`
+
+// The saved picture has one pixel for each unit, inside a border of 40.
+fn saved_color(picture: Picture, x: F64, y: F64) -> (Int, Int, Int) {
+  picture.color_at((x + 40.0).to_int_clamped(), (y + 40.0).to_int_clamped())
+}
+
+// These are plain patches of the fridge, a cupboard, the chimney and the oven, and a coaster.
+fn expect_the_kitchen_in(picture: Picture, tab: BrowserTab) {
+  for (x, y) in [
+    (2250.0, 1150.0), (100.0, 1150.0), (1290.0, 100.0), (1330.0, 1190.0), (740.0, 798.0),
+  ] {
+    expect saved_color(picture, x, y) == kitchen_color(tab, x, y)
+  }
+}
 
 test "a whole breakfast ends in a painted kitchen, a score, a picture and a record" {
   set_time_limit(10m)
@@ -37,9 +52,13 @@ test "a whole breakfast ends in a painted kitchen, a score, a picture and a reco
 
   tab.click("Save picture")
   expect becomes_true(5s, () => tab.downloads().size == 1)
-  picture = tab.downloads()[0]
-  expect picture.name == "lemonade-lander-breakfast.png"
-  expect picture.body.be32(16) == 2480 and picture.body.be32(20) == 1520
+  file = tab.downloads()[0]
+  expect file.name == "lemonade-lander-breakfast.png"
+  picture = Picture.read(file.body)
+  expect (picture.width, picture.height) == (2480, 1520)
+  (saved_red, saved_green, _) = saved_color(picture, biggest.position.x, biggest.position.y)
+  expect saved_red > 200 and saved_green < 110
+  expect_the_kitchen_in(picture, tab)
 
   tab.click("Again")
   wait(200ms)
