@@ -4,25 +4,12 @@
 A page test can't cause one, so this plays the built site in a Chromium of its own, and crashes
 that browser's GPU process.
 """
-import functools
-import http.server
-import json
-import os
-import shutil
-import subprocess
-import sys
-import tempfile
-import threading
-import time
-
-KEY_CODES = {"ArrowLeft": 37, "ArrowUp": 38, "ArrowRight": 39, "Escape": 27}
+from chromium import play, skip
 
 # `look` copies the canvas to read it, since reading it directly would move it off the GPU.
 HELPERS = """
   window.resets = 0
   document.querySelector("canvas").addEventListener("contextrestored", () => resets++)
-  window.reading = name => parseFloat([...document.querySelectorAll("dt")]
-    .find(term => term.textContent == name).nextElementSibling.textContent)
   window.look = async () => {
     for (let i = 0; i < 5; i++) await new Promise(requestAnimationFrame)
     const canvas = document.querySelector("canvas")
@@ -35,74 +22,8 @@ HELPERS = """
 """
 
 
-def skip(reason):
-    with open(os.environ["SKIP_FILE"], "w") as file:
-        file.write(reason)
-    sys.exit(0)
-
-
-class Browser:
-    """Chromium with a GPU that's drawn in software. It takes commands on file 3, and answers on 4."""
-
-    def __init__(self, program, profile):
-        self.process = subprocess.Popen(
-            ["sh", "-c", 'exec "$@" 3<&0 4>&1 >/dev/null 2>&1', "sh", program, "--headless",
-             "--no-sandbox", "--remote-debugging-pipe", "--disable-background-networking",
-             f"--user-data-dir={profile}", "--window-size=500,600", "--enable-gpu",
-             "--use-angle=swiftshader", "--ignore-gpu-blocklist", "--enable-gpu-rasterization"],
-            stdin=subprocess.PIPE, stdout=subprocess.PIPE)
-        self.calls = 0
-        self.tab = None
-
-    def call(self, method, tab=None, **params):
-        self.calls += 1
-        message = {"id": self.calls, "method": method, "params": params}
-        if tab:
-            message["sessionId"] = tab
-        self.process.stdin.write(json.dumps(message).encode() + b"\0")
-        self.process.stdin.flush()
-        while True:
-            reply = b""
-            while (byte := self.process.stdout.read(1)) != b"\0":
-                assert byte, "Chromium has gone"
-                reply += byte
-            if json.loads(reply).get("id") == self.calls:
-                return json.loads(reply)["result"]
-
-    def open(self, address):
-        target = self.call("Target.createTarget", url=address)["targetId"]
-        self.tab = self.call("Target.attachToTarget", targetId=target, flatten=True)["sessionId"]
-
-    def run(self, script):
-        answer = self.call(
-            "Runtime.evaluate", self.tab, expression=script, awaitPromise=True, replMode=True)
-        assert "exceptionDetails" not in answer, answer
-        return answer["result"].get("value")
-
-    def becomes_true(self, script, meanwhile=lambda: time.sleep(0.05)):
-        deadline = time.monotonic() + 60
-        while not self.run(script):
-            if time.monotonic() > deadline:
-                return False
-            meanwhile()
-        return True
-
-    def key(self, kind, name):
-        self.call("Input.dispatchKeyEvent", self.tab, type=kind, key=name, code=name,
-                  windowsVirtualKeyCode=KEY_CODES[name])
-
-    def waggle(self):
-        for name in ["ArrowLeft", "ArrowRight"]:
-            self.key("keyDown", name)
-            self.run("await new Promise(done => setTimeout(() => requestAnimationFrame(done), 150))")
-            self.key("keyUp", name)
-
-
-def check(browser, address):
-    browser.open(address)
-    assert browser.becomes_true("document.querySelector('.go') != null")
-    browser.run("document.querySelector('.go').click()")
-    assert browser.becomes_true("document.querySelector('.dashboard') != null")
+def check(browser):
+    browser.start_flight()
     browser.run(HELPERS)
 
     # Spray the wall behind the bottle, pause, and let the camera come to rest.
@@ -121,23 +42,4 @@ def check(browser, address):
         f"{browser.run(difference):.2%} of the picture was lost in the reset"
 
 
-class QuietFiles(http.server.SimpleHTTPRequestHandler):
-    def log_message(self, *_):
-        pass
-
-
-def main():
-    program = os.environ.get("CHROME_PATH") or shutil.which("chromium") or skip("It needs Chromium.")
-    files = functools.partial(QuietFiles, directory=os.environ["SITE"])
-    server = http.server.ThreadingHTTPServer(("127.0.0.1", 0), files)
-    threading.Thread(target=server.serve_forever, daemon=True).start()
-    with tempfile.TemporaryDirectory(ignore_cleanup_errors=True) as profile:
-        browser = Browser(program, profile)
-        try:
-            check(browser, f"http://127.0.0.1:{server.server_port}/")
-        finally:
-            browser.process.terminate()
-            browser.process.wait()
-
-
-main()
+play(check)
