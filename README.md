@@ -8,7 +8,7 @@ It's a web page that draws on a 2D canvas, written in Stet. Stet's pages are exp
     stet prove          # proves the claims
     stet test           # runs the tests, which need Chromium and take a few minutes
 
-With `--scripts`, the tests also reset a browser's graphics, which needs Python 3.10 or later.
+With `--scripts`, the tests also reset a browser's graphics and measure its sound, which needs Python 3.10 or later.
 
 ## Open questions for the owner
 
@@ -61,6 +61,7 @@ The game moves in ticks, 120 to a second. The page can change a flight only by m
 - No two drinks have the same amount of gas, liveliness or top pressure.
 - Only a finished flight has a score, with that flight's time and spills, and the lemons are given as above.
 - Adding a score never makes a record worse, or better than what was flown, and leaves the other routes' alone. Saving the records is only tested.
+- With the sound off, a tick of the flight starts no sound and never turns the hiss up. That nothing else sounds, and that the hiss dies away, are only tested.
 
 These are about calls that return. Most sums and indexes are proved to fit, and the rest are checked as the game runs.
 
@@ -75,10 +76,11 @@ These are about calls that return. Most sums and indexes are proved to fit, and 
 - What's solid agrees with what's drawn. The tests read each piece of clutter's outline from the canvas and compare it with the solids both ways, and look for a drawn edge all round the furniture and the room.
 - Every route can be finished under par with no spills, by an autopilot that has only the three keys. It also flies behind the menu.
 - The page: its keys and their repeats, in flight and in a pause, its gauges, advice, pausing, touch buttons and records, some pixels of the kitchen, and one whole route that's flown by key presses, with a spill and without.
+- With the sound off, nothing reaches the speakers. With it on, the jet sounds, and a pause silences it.
 - The saved picture shows the kitchen and its stains. The test reads some pixels from the file.
 - The kitchen and its stains come back after the browser's graphics are reset.
 
-**Neither:** how it sounds, which nobody has listened to, and how hard it is for a person. The pace was tuned by giving the autopilot slow reactions. No test reads the sound, or the colors of the dashboard's bars.
+**Neither:** how it sounds, which nobody has listened to, and how hard it is for a person. The pace was tuned by giving the autopilot slow reactions. No test tells one sound from another, or reads the colors of the dashboard's bars.
 
 ## Where things are
 
@@ -87,6 +89,6 @@ These are about calls that return. Most sums and indexes are proved to fit, and 
 - site/src/game.stet has the state and the frame loop, and app.stet has the page.
 - site/src/twin.tests plays the page beside a world of its own, so that a test can compare the canvas with the rules.
 - site/src/png_reader.tests decodes the saved picture for its test.
-- test/graphics_reset.py drives a Chromium of its own, since a page test can't reset the graphics.
+- test/graphics_reset.py and test/sound.py each drive a Chromium of their own, since a page test can't reset the graphics or hear.
 
 The page uses Stet's look, icons, dialog and shortcuts. It leaves out toasts, since the advice is one line that follows the flight and not a pile of notices. The three flying keys don't go through shortcuts, which reports a press but not a release.

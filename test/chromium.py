@@ -10,7 +10,7 @@ import tempfile
 import threading
 import time
 
-KEY_CODES = {"ArrowLeft": 37, "ArrowUp": 38, "ArrowRight": 39, "Escape": 27}
+KEY_CODES = {"ArrowLeft": 37, "ArrowUp": 38, "ArrowRight": 39, "Escape": 27, "m": 77, "r": 82}
 
 READING = """
   window.reading = name => parseFloat([...document.querySelectorAll("dt")]
@@ -64,7 +64,8 @@ class Browser:
 
     def run(self, script):
         answer = self.call(
-            "Runtime.evaluate", self.tab, expression=script, awaitPromise=True, replMode=True)
+            "Runtime.evaluate", self.tab, expression=script, awaitPromise=True, replMode=True,
+            userGesture=True)
         assert "exceptionDetails" not in answer, answer
         return answer["result"].get("value")
 
@@ -77,8 +78,13 @@ class Browser:
         return True
 
     def key(self, kind, name):
-        self.call("Input.dispatchKeyEvent", self.tab, type=kind, key=name, code=name,
+        code = f"Key{name.upper()}" if len(name) == 1 else name
+        self.call("Input.dispatchKeyEvent", self.tab, type=kind, key=name, code=code,
                   windowsVirtualKeyCode=KEY_CODES[name])
+
+    def press(self, name):
+        self.key("keyDown", name)
+        self.key("keyUp", name)
 
     def waggle(self):
         for name in ["ArrowLeft", "ArrowRight"]:

@@ -41,6 +41,10 @@ fn white_noise() -> AudioBuffer {
 
 // Plays what happened in one tick.
 pub fn follow(report: Report, bottle: Bottle) {
+  // With the sound off, the hiss is only ever turned down, and nothing else is started.
+  claim before set_hiss(volume, _) { @is_on or volume == 0.0 }
+  claim if not old @is_on { play never called }
+
   if not @is_on { return hush() }
   strength = F64(report.jet.speed) / 70.0
   if report.jet.liquid > 0 {
