@@ -10,13 +10,6 @@ It's a web page that draws on a 2D canvas, written in Stet. Stet's pages are exp
 
 With `--scripts`, the tests also reset a browser's graphics and measure its sound, which needs Python 3.10 or later.
 
-## Open questions for the owner
-
-The spec doesn't settle these.
-
-- **Should a skid burst the bottle?** Only the speed straight into a surface counts, and the feet are tacky. So a bottle that skims upright onto a coaster at twice the bursting speed stops dead, and lands. It could burst or topple instead.
-- **Should the last picture be kept?** Unless it's saved, it's gone after Again, Next, Menu or a reload, with no question asked. The browser could keep the latest one for each route.
-
 ## How to play
 
 | Keys | What they do |
@@ -35,7 +28,9 @@ A touch screen gets three buttons in place of the keys. The results appear where
 - The mark on the pressure gauge is what a jet of drink takes to hover. Pressure falls as the drink goes, so a long hop needs some waggling on the way.
 - To land, rest upright on a coaster for 0.4 seconds, with the cap shut. Any stir starts that wait again. Any order will do. A coaster that you've already visited refills the bottle again, and a refill always starts at low pressure.
 - Furniture and clutter with a dark outline are solid where they're drawn, to within 12 units, and hitting them too fast bursts the bottle. For scale, the bottle is about 120 units tall. A burst or a flat bottle is a spill, and a new one is set out on your last coaster. Until then the keys do nothing, and the cap stays shut.
+- Only the speed straight into a surface bursts the bottle, so an upright skid stops on its tacky feet, and can land.
 - There are three routes. Each gives a lemon for finishing, one for no spills and one for beating its par. The browser keeps your best time and your most lemons.
+- A picture that hasn't been saved isn't kept. It's gone after Again, Next, Menu or a reload.
 
 ## The rules, and how they're checked
 
