@@ -24,13 +24,28 @@ R and M work in a pause too. There M leaves the game paused, and R does just wha
 A touch screen gets three buttons in place of the keys. The results appear where those were, so their buttons take no taps or clicks for the first second.
 
 - The bottle flies cap down, on two straws. *Upright* means standing on those, and a fallen bottle can be picked up with a tilt key, unless it's wedged.
-- Three seconds after the bottle first lies fallen on something, the advice asks "Stuck?" and offers a new bottle. It stays, whatever the keys, until the bottle is up or spilled. Only the advice about a sigh, or about having nothing left to fly on, comes first. A wedged bottle is never given up for you, unless it's gone flat.
+- Three seconds after the bottle first lies fallen on something, the advice asks "Stuck?" and offers a new bottle. It stays, whatever the keys, until the bottle is up or spilled. Only the advice about a sigh, or about having nothing left to fly on, comes first. A wedged bottle is never given up for you, unless it's gone flat. A bottle that jams without falling gets no "Stuck?", though R still gets it out.
 - The mark on the pressure gauge is what a jet of drink takes to hover. Pressure falls as the drink goes, so a long hop needs some waggling on the way.
 - To land, rest upright on a coaster for 0.4 seconds, with the cap shut. Any stir starts that wait again. Any order will do. A coaster that you've already visited refills the bottle again, and a refill always starts at low pressure.
 - Furniture and clutter with a dark outline are solid where they're drawn, to within 12 units, and hitting them too fast bursts the bottle. For scale, the bottle is about 120 units tall. A burst or a flat bottle is a spill, and a new one is set out on your last coaster. Until then the keys do nothing, and the cap stays shut.
 - Only the speed straight into a surface bursts the bottle, so an upright skid stops on its tacky feet, and can land.
-- There are three routes. Each gives a lemon for finishing, one for no spills and one for beating its par. The browser keeps your best time and your most lemons.
+- There are three built-in routes, and one that you lay out. Each gives a lemon for finishing, one for no spills and one for beating its par. The browser keeps your best time and your most lemons.
 - A picture that hasn't been saved isn't kept. It's gone after Again, Next, Menu or a reload.
+
+## Your own route
+
+Edit, in the menu, lays out My route. Choose a drink, and click or tap where its coaster goes. Or move the cross with the arrow keys, more finely with Shift, and press Enter or Space. Two switches add Teatime's steam and Midnight snack's breeze, and the light is Breakfast's. Every change is kept at once.
+
+- Each drink has one coaster at most, so placing it again moves it. The bottle starts on lemonade, which can't be removed, and at first is alone at (430, 1000). It takes a second coaster to fly.
+- A place is *allowed* when its x is a multiple of 5, and it's on top of furniture, a shelf or the floor that reaches 62 units to each side. Nothing solid may be inside the space above it, 124 wide and 150 high, though it may touch that space. Every other drink's coaster on that top has to be at least 200 away. The editor marks the allowed places for the chosen drink.
+- A coaster goes to the allowed place that's nearest the click, and of equals to the leftmost and then the highest. If that's over 200 units away, nothing changes.
+- Par is 5 seconds for each landing, plus the shortest trip divided by 60, rounded up. That trip goes in straight lines from lemonade to every other coaster, in the best order, and doesn't return. Lemonade alone has no par.
+- These routes have no Next, and the autopilot doesn't fly them. The advice calls all of the floor "the floor", even under the table.
+- A record belongs to the exact layout: its drinks, their places and the two switches. Changing the layout loses none, and My route and a shared one that are laid out alike have the same record. The built-in routes have their own.
+- Once this browser has finished a layout, the menu and the results offer Copy link for it, and show the link. The whole route is in the link, after the `#`, and no record is.
+- Opening a link adds Shared route to the menu, for as long as the link is the page's address. It can be flown but not edited, and never changes My route. A link that's unreadable, cut short or not a route that could be laid out and flown gets "That link isn't a route.", and Breakfast.
+- A kept route that can't be read, or breaks these rules, goes back to how it was at first. The records stay.
+- All of a browser's tabs have the same My route. A flight keeps the layout that it began with, and so do Again and Start again.
 
 ## The rules, and how they're checked
 
