@@ -25,6 +25,11 @@ pub fn Rect.contains(self, place: Point) -> Bool {
   @left <= place.x <= @right and @top <= place.y <= @bottom
 }
 
+// Two that only touch don't overlap.
+pub fn Rect.overlaps(self, other: Rect) -> Bool {
+  @left < other.right and other.left < @right and @top < other.bottom and other.top < @bottom
+}
+
 pub fn Rect.nearest_to(self, place: Point) -> Point {
   point(place.x.clamp(@left, @right), place.y.clamp(@top, @bottom))
 }

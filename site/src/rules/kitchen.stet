@@ -12,14 +12,30 @@ pub const table_top = rect(1660.0, 1040.0, 2040.0, 1064.0)
 pub const fridge = rect(2090.0, 620.0, 2400.0, floor)
 pub const sill = rect(570.0, 800.0, 1000.0, 822.0)
 
-pub const shelves: List<Rect> = [
-  rect(0.0, 680.0, 290.0, 702.0),
-  rect(0.0, 380.0, 340.0, 402.0),
-  rect(580.0, 240.0, 1000.0, 262.0),
-  rect(1570.0, 730.0, 1900.0, 752.0),
-  rect(1520.0, 400.0, 1870.0, 422.0),
-  rect(2080.0, 290.0, 2400.0, 312.0),
-]
+const jam_shelf = rect(0.0, 680.0, 290.0, 702.0)
+const bookshelf = rect(0.0, 380.0, 340.0, 402.0)
+const cereal_shelf = rect(580.0, 240.0, 1000.0, 262.0)
+const teapot_shelf = rect(1570.0, 730.0, 1900.0, 752.0)
+const tin_shelf = rect(1520.0, 400.0, 1870.0, 422.0)
+const radio_shelf = rect(2080.0, 290.0, 2400.0, 312.0)
+
+pub const shelves: List<Rect> =
+  [jam_shelf, bookshelf, cereal_shelf, teapot_shelf, tin_shelf, radio_shelf]
+
+// The tops that a coaster could lie on. The chimney has none, and leaves too little of the hood's.
+pub table Top | title: Str | bounds: Rect {
+  floor | "the floor" | rect(0.0, floor, width, height)
+  counter | "the counter" | counter
+  table_top | "the table" | table_top
+  fridge | "the fridge" | fridge
+  sill | "the windowsill" | sill
+  jam_shelf | "the jam shelf" | jam_shelf
+  bookshelf | "the bookshelf" | bookshelf
+  cereal_shelf | "the cereal shelf" | cereal_shelf
+  teapot_shelf | "the teapot shelf" | teapot_shelf
+  tin_shelf | "the tin shelf" | tin_shelf
+  radio_shelf | "the radio shelf" | radio_shelf
+}
 
 pub table Prop | bounds: Rect {
   toaster      | rect(40.0, 915.0, 175.0, 1000.0)
