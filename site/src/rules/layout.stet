@@ -64,6 +64,27 @@ pub fn Layout.new() -> Layout {
   laid_out([Placing { drink: :lemonade, spot: Spot { x: 430, y: 1000 } }], false, false)
 }
 
+// The placings can come in any order. It's none unless they could have been laid out.
+pub fn Layout.of(placings: [Placing], has_steam: Bool, has_breeze: Bool) -> Layout? {
+  claim if result is some(layout) {
+    is_permutation(layout.placings, placings)
+      and (layout.has_steam, layout.has_breeze) == (has_steam, has_breeze)
+  }
+
+  claim if is_lawful(placings) { result is some(layout) and identical(layout.placings, placings) }
+
+  sorted = placings.sorted_by(placing => Int(placing.drink))
+  if sorted.first()?.drink != :lemonade { return none }
+  for i, placing in sorted {
+    if not placing.spot.has_room() { return none }
+    for other in sorted[..i] {
+      if other.drink == placing.drink or crowds(other.spot, placing.spot) { return none }
+    }
+  }
+
+  laid_out(sorted, has_steam, has_breeze)
+}
+
 pub fn Layout.spot_of(self, drink: Drink) -> Spot? {
   @placings.first_where(placing => placing.drink == drink)?.spot
 }
