@@ -58,9 +58,9 @@ fn floorboards(pen: Pen) {
 }
 
 table hour_of(route: Route) -> F64 {
-  :breakfast => 8.0
-  :teatime   => 4.0
-  :midnight  => 12.0
+  :teatime  => 4.0
+  :midnight => 12.0
+  else      => 8.0
 }
 
 fn clock(pen: Pen, route: Route) {
@@ -106,7 +106,7 @@ fn lampshade(pen: Pen) {
 // Tints all that has been drawn so far, for the time of day.
 pub fn light(pen: Pen, route: Route) {
   (source, near, far) = match route {
-    :breakfast => (point(760.0, 600.0), "#ffffff", "#eef0fa")
+    :breakfast | :mine(_) | :shared(_) => (point(760.0, 600.0), "#ffffff", "#eef0fa")
     :teatime => (point(760.0, 600.0), "#fff8dc", "#ffdcd2")
     :midnight => (lamp, "#f7e2cc", "#626cb8")
   }
@@ -121,9 +121,9 @@ pub fn light(pen: Pen, route: Route) {
 }
 
 table sky_of(route: Route) -> (Str, Str, Str) {
-  :breakfast => ("#8fd0f2", "#e6f6f7", "#9fd19a")
-  :teatime   => ("#f2a58c", "#ffe3a1", "#b99a76")
-  :midnight  => ("#151a45", "#3b3f86", "#1f2a52")
+  :teatime  => ("#f2a58c", "#ffe3a1", "#b99a76")
+  :midnight => ("#151a45", "#3b3f86", "#1f2a52")
+  else      => ("#8fd0f2", "#e6f6f7", "#9fd19a")
 }
 
 pub fn window_frame(pen: Pen) {
@@ -151,7 +151,7 @@ pub fn garden(pen: Pen, route: Route) {
   pen.fill_style = sky
   pen.fill_rect(600, 440, 320, 350)
   match route {
-    :breakfast =>
+    :breakfast | :mine(_) | :shared(_) =>
       fill(pen, box(640.0, 520.0, 96.0, 26.0, radius: 13.0) + circle(682.0, 518.0, 22.0), "#fff")
     :teatime => fill(pen, circle(836.0, 700.0, 40.0), "#fff6d6")
     :midnight => {

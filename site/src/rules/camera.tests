@@ -1,5 +1,5 @@
 import ./pilot { Pilot }
-import ./routes { Route }
+import ./routes { built_in }
 
 type Pixels = Int where 200 <= it <= 4000
 type Percent = Int where 0 <= it <= 100
@@ -30,7 +30,7 @@ test "on any screen, a close-up shows its focus and nothing outside the kitchen"
 }
 
 test "the whole bottle stays in sight on every route, even on a phone" {
-  var flight = Flight.new(each(Route.all)), pilot = Pilot()
+  var flight = Flight.new(each(built_in)), pilot = Pilot()
   screen = each(point(360.0, 500.0), point(667.0, 297.0), point(1920.0, 1000.0))
   var camera = Camera.following(flight)
   while flight.stage != :finished {

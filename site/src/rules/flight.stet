@@ -73,6 +73,7 @@ pub type Flight {
   }
 
 pub fn Flight.new(route: Route) -> Flight {
+  require route.can_be_flown()
   claim result.route == route and result.stage == :ready and result.visited == [0]
   claim result.ticks == 0 and result.spills == 0
   claim result.bottle.contents == Contents.fresh(route.coasters()[0].drink)

@@ -1,4 +1,9 @@
+import ./drinks { Drink }
 import ./geometry { Point, point }
+import ./layout { layout_of, like_breakfast }
+import ./pilot { Pilot }
+import ./routes { Draft, built_in }
+import ./spots { open_spots }
 
 const above_the_sill = point(740.0, 720.0)
 
@@ -54,7 +59,7 @@ test "lying on a coaster isn't a landing, until the bottle is picked up" {
 type Degrees = Int where -180 <= it <= 180
 
 test "however it has fallen on any coaster, the bottle can be stood up again" (degrees: Degrees) {
-  for route in Route.all {
+  for route in built_in {
     for coaster in route.coasters() {
       var flight = dropped(coaster.ground - point(0.0, 76.0), tilt: F64(degrees).to_radians())
       _ = events_of(edit flight, 360)
@@ -223,4 +228,48 @@ test "the route's draft blows the bottle off course" {
   // A push of 90 for a second would carry it 45, if there were no drag.
   drift = flight.bottle.body.position.x - 750.0
   if route == :midnight { expect 35.0 < drift < 45.0 } else { expect drift == 0.0 }
+}
+
+test "the keys that finish Breakfast finish the same coasters, laid out, on the same tick" {
+  var breakfast = Flight.new(:breakfast)
+  var mine = Flight.new(:mine(like_breakfast()))
+  var pilot = Pilot()
+  while breakfast.stage != :finished {
+    controls = pilot.steer(breakfast)
+    expect mine.advance(controls) == breakfast.advance(controls) and mine.bottle == breakfast.bottle
+  }
+
+  expect mine.stage == :finished and mine.ticks == breakfast.ticks and mine.ticks / 12 == 266
+}
+
+test "a layout's steam lifts the bottle just as Teatime's does" {
+  var layout = layout_of([(:lemonade, 1500, 1290), (:limeade, 1700, 1290)])
+  still = Route.mine(layout)
+  layout.switch(:steam, true)
+  heights = [Route.teatime, :mine(layout), still].map(route => {
+    var flight = Flight.new(route)
+    _ = flight.advance(Controls { turn: :left })
+    flight.bottle.body = Body { position: point(1275.0, 680.0) }
+    _ = events_of(edit flight, 100)
+    flight.bottle.body.position.y
+  })
+
+  expect heights[1] == heights[0] and heights[1] < heights[2] - 40.0
+}
+
+test "a bottle can start, be waggled and land at every allowed place, whatever the air" {
+  set_time_limit(120s)
+  for spot in open_spots() {
+    far = if spot.y == 1290 { (Drink.limeade, 900, 1000) } else { (Drink.limeade, 1500, 1290) }
+    var layout = layout_of([(:lemonade, spot.x, spot.y), far])
+    for draft in Draft.all { layout.switch(draft, true) }
+    var flight = Flight.new(:mine(layout))
+    for i in 0..8 {
+      expect events_of(edit flight, 18, Controls { turn: if i % 2 == 0 { :left } else { :right } })
+        == []
+    }
+
+    _ = events_of(edit flight, 6, Controls { is_cap_open: true })
+    expect events_of(edit flight, 300) == [:refilled]
+  }
 }

@@ -19,22 +19,28 @@ const teapot_shelf = rect(1570.0, 730.0, 1900.0, 752.0)
 const tin_shelf = rect(1520.0, 400.0, 1870.0, 422.0)
 const radio_shelf = rect(2080.0, 290.0, 2400.0, 312.0)
 
-pub const shelves: List<Rect> =
-  [jam_shelf, bookshelf, cereal_shelf, teapot_shelf, tin_shelf, radio_shelf]
+pub const shelves: List<Rect> = [
+  jam_shelf,
+  bookshelf,
+  cereal_shelf,
+  teapot_shelf,
+  tin_shelf,
+  radio_shelf,
+]
 
 // The tops that a coaster could lie on. The chimney has none, and leaves too little of the hood's.
-pub table Top | title: Str | bounds: Rect {
-  floor | "the floor" | rect(0.0, floor, width, height)
-  counter | "the counter" | counter
-  table_top | "the table" | table_top
-  fridge | "the fridge" | fridge
-  sill | "the windowsill" | sill
-  jam_shelf | "the jam shelf" | jam_shelf
-  bookshelf | "the bookshelf" | bookshelf
+pub table Top  | title: Str         | bounds: Rect {
+  floor        | "the floor"        | rect(0.0, floor, width, height)
+  counter      | "the counter"      | counter
+  table_top    | "the table"        | table_top
+  fridge       | "the fridge"       | fridge
+  sill         | "the windowsill"   | sill
+  jam_shelf    | "the jam shelf"    | jam_shelf
+  bookshelf    | "the bookshelf"    | bookshelf
   cereal_shelf | "the cereal shelf" | cereal_shelf
   teapot_shelf | "the teapot shelf" | teapot_shelf
-  tin_shelf | "the tin shelf" | tin_shelf
-  radio_shelf | "the radio shelf" | radio_shelf
+  tin_shelf    | "the tin shelf"    | tin_shelf
+  radio_shelf  | "the radio shelf"  | radio_shelf
 }
 
 pub table Prop | bounds: Rect {

@@ -71,7 +71,9 @@ pub fn Layout.of(placings: [Placing], has_steam: Bool, has_breeze: Bool) -> Layo
       and (layout.has_steam, layout.has_breeze) == (has_steam, has_breeze)
   }
 
-  claim if is_lawful(placings) { result is some(layout) and identical(layout.placings, placings) }
+  claim if is_lawful(placings) {
+    result is some(layout) and identical(layout.placings, placings)
+  }
 
   sorted = placings.sorted_by(placing => Int(placing.drink))
   if sorted.first()?.drink != :lemonade { return none }

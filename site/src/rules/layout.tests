@@ -84,6 +84,13 @@ pub fn edited(edits: [Edit]) -> Layout {
   layout
 }
 
+// The same, with a second coaster if the edits leave none.
+pub fn flyable(edits: [Edit]) -> Layout {
+  var layout = edited(edits)
+  if layout.coasters.size == 1 { expect layout.place(:limeade, point(900.0, 1000.0)) }
+  layout
+}
+
 // This goes by the ticket's words and the stretches that were measured by hand.
 fn model_place(edit model: Map<Drink, (Int, Int)>, drink: Drink, aim_x: Int, aim_y: Int) {
   var choices = List<(Int, Int, Int)>()

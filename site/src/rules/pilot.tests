@@ -1,7 +1,9 @@
+import ./routes { built_in }
+
 test "every route can be flown with the three keys, inside its par and without a spill" {
-  route = each(Route.all)
+  route = each(built_in)
   var flight = Flight.new(route), pilot = Pilot()
-  while flight.stage != :finished and flight.ticks < route.par_seconds * 120 {
+  while flight.stage != :finished and flight.ticks < route.par_seconds() * 120 {
     _ = flight.advance(pilot.steer(flight))
   }
 

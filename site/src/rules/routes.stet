@@ -1,6 +1,9 @@
-// The three trips round the kitchen: where their coasters lie, and how the air moves.
+// The trips round the kitchen: where their coasters lie, and how the air moves.
 import ./drinks { Drink }
 import ./geometry { Point, Rect, point, rect }
+import ./layout { Layout }
+import ./par
+import ./spots { Spot, is_open }
 
 pub const coaster_radius = 62.0
 
@@ -12,10 +15,62 @@ pub table Draft | area: Rect                         | push: Point {
   breeze        | rect(600.0, 420.0, 1200.0, 800.0)  | point(90.0, 0.0)
 }
 
-pub table Route | title: Str       | summary: Str                                   | par_seconds: Int {
-  breakfast     | "Breakfast"      | "Three short hops, in still air."              | 40
-  teatime       | "Teatime"        | "Across the stove, where the pot is steaming." | 60
-  midnight      | "Midnight snack" | "The long way round, with the window open."    | 90
+pub type Route = breakfast | teatime | midnight | mine(Layout) | shared(Layout)
+
+pub const built_in: List<Route> = [:breakfast, :teatime, :midnight]
+
+pub fn Route.layout(self) -> read Layout? {
+  match self {
+    :mine(layout) | :shared(layout) => layout
+    else => none
+  }
+}
+
+pub fn Route.title(self) -> Str {
+  match self {
+    :breakfast => "Breakfast"
+    :teatime => "Teatime"
+    :midnight => "Midnight snack"
+    :mine(_) => "My route"
+    :shared(_) => "Shared route"
+  }
+}
+
+// This is for the name of a file, or of a built-in route's record.
+pub fn Route.short_name(self) -> Str {
+  match self {
+    :breakfast => "breakfast"
+    :teatime => "teatime"
+    :midnight => "midnight"
+    :mine(_) => "my-route"
+    :shared(_) => "shared-route"
+  }
+}
+
+pub fn Route.summary(self) -> Text {
+  match self {
+    :breakfast => "Three short hops, in still air."
+    :teatime => "Across the stove, where the pot is steaming."
+    :midnight => "The long way round, with the window open."
+    else => if @can_be_flown() { "Par is {@par_seconds()} seconds." } else { "No par yet." }
+  }
+}
+
+pub fn Route.par_seconds(self) -> Int {
+  match self {
+    :breakfast => 40
+    :teatime => 60
+    :midnight => 90
+    :mine(layout) | :shared(layout) => par.seconds_for(layout)
+  }
+}
+
+pub fn Route.next(self) -> Route? {
+  match self {
+    :breakfast => Route.teatime
+    :teatime => Route.midnight
+    else => none
+  }
 }
 
 const breakfast_coasters: List<Coaster> = [
@@ -52,13 +107,36 @@ pub fn Route.coasters(self) -> [Coaster] {
     :breakfast => breakfast_coasters
     :teatime => teatime_coasters
     :midnight => midnight_coasters
+    :mine(layout) | :shared(layout) => layout.coasters
   }
 }
 
-pub table has_draft(route: Route, draft: Draft) -> Bool {
-  :teatime  | :steam  => true
-  :midnight | :breeze => true
-  _         | _       => false
+// On every route, each coaster has a drink of its own, at an allowed place.
+pub proof fn coasters_are_allowed(route: Route) {
+  spec coasters = route.coasters()
+  claim coasters[0].drink == :lemonade
+  claim every coaster in coasters {
+    any spot: Spot { is_open(spot) and coaster.ground == spot.ground() }
+  }
+
+  claim every i, one in coasters {
+    every other in coasters[..i] {
+      one.drink != other.drink
+        and (one.ground.y != other.ground.y or (one.ground.x - other.ground.x).abs() >= 200.0)
+    }
+  }
+}
+
+// With only the coaster that it starts on, a flight would have nowhere to go.
+pub fn Route.can_be_flown(self) -> Bool { @coasters().size >= 2 }
+
+pub fn has_draft(route: Route, draft: Draft) -> Bool {
+  match route {
+    :breakfast => false
+    :teatime => draft == :steam
+    :midnight => draft == :breeze
+    :mine(layout) | :shared(layout) => layout.has_draft(draft)
+  }
 }
 
 pub fn Route.wind_at(self, place: Point) -> Point {

@@ -1,5 +1,6 @@
 // The lemons that a finished flight earns, and the best that has been done on each route.
 import json { Json }
+import ./codes
 import ./flight { Flight }
 import ./routes { Route }
 import ./ticks { ticks_per_second }
@@ -21,17 +22,17 @@ pub fn Score.of(flight: Flight) -> Score? {
 }
 
 pub fn Score.is_clean(self) -> Bool { @spills == 0 }
-pub fn Score.is_under_par(self) -> Bool { @ticks < @route.par_seconds * ticks_per_second }
+pub fn Score.is_under_par(self) -> Bool { @ticks < @route.par_seconds() * ticks_per_second }
 
 // The results show each of those as a lemon of its own, so it's not enough that they add up.
 claim every score: Score {
   score.is_clean() == (score.spills == 0)
-    and score.is_under_par() == (score.ticks < score.route.par_seconds * 120)
+    and score.is_under_par() == (score.ticks < score.route.par_seconds() * 120)
 }
 
 // There's one for finishing, one for no spills and one for beating par.
 pub fn Score.lemons(self) -> Lemons {
-  spec is_fast = @ticks < @route.par_seconds * 120
+  spec is_fast = @ticks < @route.par_seconds() * 120
   claim (result == 3) == (@spills == 0 and is_fast)
   claim (result == 1) == (@spills != 0 and not is_fast)
 
@@ -42,11 +43,16 @@ pub fn Score.lemons(self) -> Lemons {
 pub data Best { ticks: Size, lemons: Lemons }
 pub Best is Json
 
-// The keys are the routes' names.
+// The keys are those of `key_of`.
 pub data Records { routes: Map<Text, Best> = Map() }
 pub Records is Json
 
-pub fn Records.best_for(self, route: Route) -> Best? { @routes.get(route.name) }
+// A record belongs to the exact layout, whether that's the player's own or a shared one.
+fn key_of(route: Route) -> Text {
+  if route.layout() is some(layout) { codes.write(layout) } else { route.short_name() }
+}
+
+pub fn Records.best_for(self, route: Route) -> Best? { @routes.get(key_of(route)) }
 
 // Returns whether the score beat an earlier time.
 pub fn Records.add(edit self, score: Score) -> Bool {
@@ -60,22 +66,28 @@ pub fn Records.add(edit self, score: Score) -> Bool {
     and now.lemons >= score.lemons()
 
   // Nor is it ever better than what was really flown, and the other routes' are left alone.
-  spec earlier = old @routes.get(score.route.name)
-  claim @routes.get(score.route.name) is some(now)
+  spec earlier = old @routes.get(key_of(score.route))
+  claim @routes.get(key_of(score.route)) is some(now)
     and (now.ticks == score.ticks or now.ticks == earlier?.ticks)
     and (now.lemons == score.lemons() or now.lemons == earlier?.lemons)
   claim every name: Text {
-    name == score.route.name or @routes.get(name) == old @routes.get(name)
+    name == key_of(score.route) or @routes.get(name) == old @routes.get(name)
   }
 
   claim result == (earlier is some(best) and score.ticks < best.ticks)
 
   flown = Best { ticks: score.ticks, lemons: score.lemons() }
   before = @best_for(score.route) else flown
-  @routes[score.route.name] = Best {
+  @routes[key_of(score.route)] = Best {
     ticks: min(before.ticks, flown.ticks),
     lemons: max(before.lemons, flown.lemons),
   }
 
   flown.ticks < before.ticks
+}
+
+// A record shows only for the route that earned it, or for another that has exactly its layout.
+pub proof fn records_stay_apart(one: Route, other: Route) {
+  claim (key_of(one) == key_of(other))
+    == if one.layout() is some(layout) { other.layout() == layout } else { one == other }
 }

@@ -1,4 +1,4 @@
-import ./routes { Route }
+import ./routes { built_in }
 
 // These were worked out by hand from the kitchen's measurements: a top, its y, and the first and
 // last x that have room.
@@ -49,7 +49,7 @@ test "no fixture that's left out of the tops has room for a coaster" {
 }
 
 test "the built-in routes' coasters all have room" {
-  for coaster in each(Route.all).coasters() {
+  for coaster in each(built_in).coasters() {
     expect open_spots().any(spot => spot.ground() == coaster.ground)
   }
 }

@@ -26,6 +26,7 @@ pub type World {
   }
 
 pub fn World.new(route: Route) -> World {
+  require route.can_be_flown()
   claim identical(result.flight, Flight.new(route))
 
   World { flight: Flight.new(route) }

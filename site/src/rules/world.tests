@@ -3,8 +3,11 @@ import ./drinks { Drink }
 import ./flight { dropped, events_of, throw_down }
 import ./geometry { point }
 import ./kitchen
+import ./layout { Edit, flyable }
 import ./pilot { Pilot }
+import ./routes { built_in }
 
+type Meal = Int where 0 <= it <= 2
 type Ticks = Int where 1 <= it <= 90
 
 pub fn world_of(flight: Flight, is_cap_open: Bool = false) -> World {
@@ -21,10 +24,12 @@ fn primed(route: Route) -> World {
 }
 
 test "whatever keys are mashed, the drink that leaves the bottle is the drink on the kitchen" (
-  route: Route,
+  meal: Meal?,
+  edits: List<Edit>,
   presses: List<(Turn, Bool, Ticks)>,
 ) {
   set_time_limit(120s)
+  route = if meal is some(index) { built_in[index] } else { Route.mine(flyable(edits)) }
   var world = primed(route), lost = 0, painted = 0
   for (turn, is_cap_open, ticks) in presses {
     for _ in 0..ticks {

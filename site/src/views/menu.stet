@@ -3,7 +3,7 @@ import ../art/colors { color_of }
 import ../game
 import ../input
 import ../rules/readouts
-import ../rules/routes { Route }
+import ../rules/routes { Route, built_in }
 import ./lemons { Lemons }
 
 pub view Menu() {
@@ -14,7 +14,7 @@ pub view Menu() {
     </hgroup>
     <HowToFly/>
     <div class="routes" role="group" aria-label="Route">
-      for route in Route.all { <RouteButton route={route}/> }
+      for route in built_in key route.short_name() { <RouteButton route={route}/> }
     </div>
     <button class="go" autofocus on.click={game.play(game.route)}>"Fly!"</button>
   </section>
@@ -44,17 +44,17 @@ pub view HowToFly() {
 view RouteButton(route: Route) {
   <button
     class="plain route"
-    aria-label={route.title}
+    aria-label={route.title()}
     aria-pressed={route == game.route}
     on.click={if route != game.route { game.show_menu(route) }}
   >
-    <b>{route.title}</b>
+    <b>{route.title()}</b>
     <span class="drinks">
       for coaster in route.coasters() key coaster.drink {
         <i style.background-color={color_of(coaster.drink)} title={coaster.drink.title}></i>
       }
     </span>
-    <small>{route.summary}</small>
+    <small>{route.summary()}</small>
     if game.records.best_for(route) is some(best) {
       <small class="best"><Lemons count={best.lemons}/>"Best {readouts.clock(best.ticks)}"</small>
     }

@@ -1,7 +1,6 @@
 // What's shown beside the painted kitchen, once the last coaster has been reached.
 import ../game
 import ../rules/readouts
-import ../rules/routes { Route }
 import ../rules/scores { Score }
 import ./lemons { Lemon }
 
@@ -17,15 +16,14 @@ pub view Results(score: Score, is_record: Bool) {
     @is_unnoticed = false
   }
 
-  next_route = Route.all.get(Int(score.route) + 1)
   spills = if score.is_clean() { "No spills" } else { score.spills.with_noun("spill", "spills") }
   par =
-    "{if score.is_under_par() { "Under" } else { "Not under" }} {score.route.par_seconds} seconds"
+    "{if score.is_under_par() { "Under" } else { "Not under" }} {score.route.par_seconds()} seconds"
 
   // The heading takes the focus, so that a last stab at Space doesn't press a button.
   <section class="panel arriving" class.unnoticed={@is_unnoticed} aria-label="Results">
     <hgroup>
-      <h1 tabindex="-1" autofocus>"{score.route.title} is served!"</h1>
+      <h1 tabindex="-1" autofocus>"{score.route.title()} is served!"</h1>
       <p>
         "You left "<b>{readouts.milliliters(game.world.spray.stuck)}</b>" of soda on the kitchen."
       </p>
@@ -39,8 +37,8 @@ pub view Results(score: Score, is_record: Bool) {
       <li><Lemon is_earned={score.is_clean()}/>{spills}</li>
       <li><Lemon is_earned={score.is_under_par()}/>{par}</li>
     </ul>
-    if next_route is some(route) {
-      <button class="go" on.click={game.play(route)}>"Next: {route.title}"</button>
+    if score.route.next() is some(route) {
+      <button class="go" on.click={game.play(route)}>"Next: {route.title()}"</button>
     }
     <div class="choices">
       <button on.click={game.play(score.route)}>"Again"</button>
