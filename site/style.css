@@ -63,7 +63,7 @@ main.with-panel { flex-direction: row-reverse }
 .panel hgroup p { margin: 0; color: #5d5a73; line-height: 1.35 }
 
 /* If the panel has to scroll, its main button stays in sight. */
-.panel .go { position: sticky; bottom: 0 }
+.panel > .go, .panel > .fly { position: sticky; bottom: 0 }
 
 .go {
   height: auto;
@@ -77,6 +77,7 @@ main.with-panel { flex-direction: row-reverse }
 }
 
 .go:hover { background: #ffe066 }
+.go:disabled { border-color: #a9a4b3; background: #eee7d6; color: #7b7790; opacity: 1 }
 
 .choices { display: flex; gap: 0.5rem }
 .choices button { flex: auto; background: #fff; padding-inline: 0.4rem; border: 2px solid var(--ink); color: var(--ink); font-weight: 700 }

@@ -6,13 +6,14 @@ import ./art/scene
 import ./art/souvenir
 import ./audio
 import ./input
+import ./my_route
 import ./rules/bottle { Controls }
 import ./rules/camera { Camera }
 import ./rules/pilot { Pilot }
 import ./rules/readouts
 import ./rules/routes { Route }
 import ./rules/scores { Records, Score }
-import ./rules/ticks { ticks_per_second }
+import ./rules/ticks { tick_seconds, ticks_per_second }
 import ./rules/world { World }
 
 // A hidden tab gets no frames, so a longer gap between two than this counts as this.
@@ -21,16 +22,23 @@ const longest_frame_ms = 100.0
 // How long the autopilot admires its mess before it starts again.
 const encore_ticks = 5 * ticks_per_second
 
-// Behind the menu, the autopilot flies the route that's chosen.
+// Behind the menu, the autopilot flies the route that's chosen, if that's a built-in one.
 pub type Screen = menu | playing | paused | results(score: Score, is_record: Bool)
 
 pub var screen = Screen.menu
 pub var world = World.new(:breakfast)
-pub live route = @world.flight.route
+// My route follows its edits, from any tab, until a flight begins.
+pub live route = if @screen == :menu and @choice is :mine(_) { Route.mine(my_route.layout) } else { @choice }
 pub live can_give_up = @world.flight.stage == :flying
 pub live records = @saved.value
 
 live saved = storage.slot("lemonade-lander", Records {})
+
+var choice = Route.breakfast
+
+// Nobody flies a layout behind the menu, so it's shown with its bottle waiting, and not `world`.
+live is_waiting = @screen == :menu and @choice.layout() is not none
+var waiting_ticks = 0
 
 var pilot = Pilot()
 var camera = Camera { focus: World.new(:breakfast).flight.bottle.body.position, closeness: 1.0 }
@@ -53,7 +61,8 @@ pub fn play(chosen: Route) {
 
 fn begin(chosen: Route, next_screen: Screen) {
   @screen = next_screen
-  @world = World.new(chosen)
+  @choice = chosen
+  if @is_waiting { @camera.closeness = 0.0 } else { @world = World.new(chosen) }
   @pilot = Pilot()
   @painted_stains = none
   @spare_time = 0
@@ -97,7 +106,12 @@ pub fn run(canvas: HTMLCanvasElement) {
   var last_frame = await Window.next_frame()
   loop {
     paint_picture()
-    scene.draw(canvas, @picture, @world, @camera)
+    if @is_waiting {
+      scene.draw_waiting(canvas, @picture, @route, F64(@waiting_ticks) * tick_seconds)
+    } else {
+      scene.draw(canvas, @picture, @world, @camera)
+    }
+
     now = await Window.next_frame()
     pass_time(min(now - last_frame, longest_frame_ms))
     last_frame = now
@@ -106,6 +120,11 @@ pub fn run(canvas: HTMLCanvasElement) {
 
 fn paint_picture() {
   if @painted_stains is none { mural.draw_clean(@picture, @route) }
+  if @is_waiting {
+    @painted_stains = 0
+    return
+  }
+
   mural.add_stains(@picture, @world.stains[(@painted_stains else 0)..])
   @painted_stains = @world.stains.size
 }
@@ -122,7 +141,7 @@ fn pass_time(ms: F64) {
     }
   }
 
-  @camera.ease_toward(Camera.following(@world.flight), ms / 1000.0)
+  if not @is_waiting { @camera.ease_toward(Camera.following(@world.flight), ms / 1000.0) }
 }
 
 fn fly() {
@@ -149,6 +168,11 @@ pub action save_picture() {
 
 fn demonstrate() {
   if Window.matches_media("(prefers-reduced-motion: reduce)") { return }
+  if @is_waiting {
+    @waiting_ticks += 1
+    return
+  }
+
   _ = @world.advance(@pilot.steer(@world.flight))
   if @world.age > @world.flight.ticks + encore_ticks { show_menu(@route) }
 }

@@ -1,6 +1,8 @@
 // What the page tests share.
-import test_tabs { BrowserTab, css, open_tab, wait }
+import test_tabs { BrowserTab, css, open_blank_tab, open_tab, wait }
+import ./art/colors { color_of }
 import ./rules/bottle { Controls }
+import ./rules/drinks { Drink }
 import ./rules/pilot { Pilot, reaction_ticks }
 import ./rules/world { World }
 
@@ -10,6 +12,35 @@ pub fn open_menu() -> BrowserTab {
   tab.set_frame_rate(20)
   wait(100ms)
   tab
+}
+
+pub const route_key = "lemonade-lander-route"
+
+// The menu at `address`, in a browser that has kept this as My route.
+pub fn open_keeping(code: Str, address: Str = "/", browser: Str = "tab") -> BrowserTab {
+  tab = open_blank_tab(browser: browser)
+  tab.store(:local, route_key, "\"{code}\"")
+  tab.visit(address)
+  tab.set_frame_rate(20)
+  wait(100ms)
+  tab
+}
+
+// The saved records, with just a time of 0:26.6 for this layout.
+pub fn record_for(code: Str) -> Text { `{"routes":{"` + code + `":{"ticks":3200,"lemons":3}}}` }
+
+// What the menu says of the route that's chosen: its title, its summary and any best time.
+pub fn chosen(tab: BrowserTab) -> List<Text> {
+  tab.texts(css(".route[aria-pressed=true] > :is(b, small)"))
+}
+
+// Whether a coaster of this drink is drawn here, while the whole kitchen shows. It looks on both
+// sides of a waiting bottle's cap, since a bubble may be passing.
+pub fn shows_coaster(tab: BrowserTab, drink: Drink, x: Int, y: Int) -> Bool {
+  [-20, -14, 14, 20].any(side => {
+    (red, green, blue) = kitchen_color(tab, F64(x + side), F64(y - 2))
+    "#{red.hex(2)}{green.hex(2)}{blue.hex(2)}" == color_of(drink)
+  })
 }
 
 pub fn open_game() -> BrowserTab {

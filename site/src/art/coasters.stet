@@ -4,14 +4,14 @@ import math { pi }
 import ../rules/camera { Framing }
 import ../rules/flight { Flight }
 import ../rules/geometry { Point, point, rect }
-import ../rules/routes { Coaster, coaster_radius }
+import ../rules/routes { Coaster, Route, coaster_radius }
 import ./colors { color_of, shade_of }
 import ./sketch { Pen, at, box, circle, dot, fill, ink, inked, label, line, oval, paper, scatter }
 
-pub fn draw(pen: Pen, flight: Flight, seconds: F64) {
-  for index, coaster in flight.route.coasters() {
+pub fn draw(pen: Pen, route: Route, visited: [Int], seconds: F64) {
+  for index, coaster in route.coasters() {
     at(pen, coaster.ground, () => {
-      is_visited = flight.visited.has(index)
+      is_visited = visited.has(index)
       if not is_visited { bubbles(pen, coaster, seconds) }
       mat(pen, coaster)
       if is_visited { tick_mark(pen) } else { name_tag(pen, coaster) }

@@ -1,8 +1,10 @@
 // One frame: the mural, and everything that moves in front of it.
 import browser
-import ../rules/camera { Camera }
+import ../rules/bottle { Bottle }
+import ../rules/camera { Camera, Framing, whole_kitchen }
 import ../rules/geometry { Point, point }
 import ../rules/kitchen { Prop }
+import ../rules/routes { Route }
 import ../rules/ticks { tick_seconds }
 import ../rules/world { World }
 import ./coasters
@@ -17,8 +19,30 @@ import ./rocket
 const most_pixel_ratio = 2.0
 
 pub fn draw(canvas: HTMLCanvasElement, mural: HTMLCanvasElement, world: World, camera: Camera) {
+  (pen, framing) = backdrop(canvas, mural, camera) else return
+  draw_world(pen, world)
+  halo.draw(pen, world.flight)
+  pen.restore()
+  coasters.draw_pointers(pen, world.flight, framing)
+}
+
+// The whole kitchen with a route set out in it, and a bottle waiting on the first coaster.
+pub fn draw_waiting(canvas: HTMLCanvasElement, mural: HTMLCanvasElement, route: Route, seconds: F64) {
+  (pen, _) = backdrop(canvas, mural, whole_kitchen) else return
+  start = route.coasters()[0]
+  bottle = Bottle.fresh(start.drink, start.ground)
+  cat_eyes(pen, bottle.body.position)
+  drafts.draw(pen, route, seconds)
+  coasters.draw(pen, route, [0], seconds)
+  rocket.draw(pen, bottle, false, seconds)
+  pen.restore()
+}
+
+// Draws the mural, if the canvas has any room. The pen measures in the kitchen's units until it's
+// restored.
+fn backdrop(canvas: HTMLCanvasElement, mural: HTMLCanvasElement, camera: Camera) -> (Pen, Framing)? {
   screen = point(F64(canvas.client_width), F64(canvas.client_height))
-  if screen.x < 1.0 or screen.y < 1.0 { return }
+  if screen.x < 1.0 or screen.y < 1.0 { return none }
   pen = cleared(canvas, screen)
   framing = camera.framing(screen)
   pen.save()
@@ -26,10 +50,7 @@ pub fn draw(canvas: HTMLCanvasElement, mural: HTMLCanvasElement, world: World, c
   pen.scale(framing.scale, framing.scale)
   picture_frame(pen)
   pen.draw_image(mural, 0, 0, kitchen.width, kitchen.height)
-  draw_world(pen, world)
-  halo.draw(pen, world.flight)
-  pen.restore()
-  coasters.draw_pointers(pen, world.flight, framing)
+  (pen, framing)
 }
 
 // Fits the canvas to its box, and returns a pen that measures in the page's pixels.
@@ -57,7 +78,7 @@ pub fn draw_world(pen: Pen, world: World) {
   furniture.outline_shelves(pen)
   cat_eyes(pen, world.flight.bottle.body.position)
   drafts.draw(pen, world.flight.route, seconds)
-  coasters.draw(pen, world.flight, seconds)
+  coasters.draw(pen, world.flight.route, world.flight.visited, seconds)
   mess.draw_spray(pen, world.spray)
   rocket.draw(pen, world.flight.bottle, world.is_cap_open, seconds)
 }

@@ -16,6 +16,8 @@ pub data Camera { focus: Point, closeness: F64 }
 // A place in the kitchen is drawn at `place * scale + offset`.
 pub data Framing { scale: F64, offset: Point, screen: Point }
 
+pub const whole_kitchen = Camera { focus: point(0.0, 0.0), closeness: 0.0 }
+
 // The camera looks a little ahead of the bottle. Before and after a flight it shows the whole room.
 pub fn Camera.following(flight: Flight) -> Camera {
   body = flight.bottle.body

@@ -242,6 +242,14 @@ test "the keys that finish Breakfast finish the same coasters, laid out, on the 
   expect mine.stage == :finished and mine.ticks == breakfast.ticks and mine.ticks / 12 == 266
 }
 
+test "after a spill on a layout, a full lemonade is set out on its coaster" {
+  var flight = Flight.new(:mine(layout_of([(:lemonade, 1500, 1290), (:limeade, 1700, 1290)])))
+  _ = events_of(edit flight, 60, Controls { turn: :left, is_cap_open: true })
+  flight.abandon(:gave_up)
+  expect events_of(edit flight, 170) == [:replaced]
+  expect flight.bottle == Bottle.fresh(:lemonade, point(1500.0, 1290.0))
+}
+
 test "a layout's steam lifts the bottle just as Teatime's does" {
   var layout = layout_of([(:lemonade, 1500, 1290), (:limeade, 1700, 1290)])
   still = Route.mine(layout)

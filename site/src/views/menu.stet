@@ -2,6 +2,7 @@
 import ../art/colors { color_of }
 import ../game
 import ../input
+import ../my_route
 import ../rules/readouts
 import ../rules/routes { Route, built_in }
 import ./lemons { Lemons }
@@ -15,9 +16,27 @@ pub view Menu() {
     <HowToFly/>
     <div class="routes" role="group" aria-label="Route">
       for route in built_in key route.short_name() { <RouteButton route={route}/> }
+      <RouteButton route={:mine(my_route.layout)}/>
     </div>
-    <button class="go" autofocus on.click={game.play(game.route)}>"Fly!"</button>
+    <FlyButton autofocus/>
   </section>
+}
+
+pub view FlyButton(...button) {
+  can_fly = game.route.can_be_flown()
+
+  <div class="fly">
+    if not can_fly { <p id="why-not">"There's nowhere to land. Add a second coaster to fly."</p> }
+    <button
+      class="go"
+      disabled={not can_fly}
+      aria-describedby={if not can_fly { "why-not" }}
+      on.click={game.play(game.route)}
+      ...
+    >
+      "Fly!"
+    </button>
+  </div>
 }
 
 pub view HowToFly() {
