@@ -19,6 +19,7 @@ main { display: flex; flex-direction: column; height: 100dvh; overflow: hidden; 
 
 .stage { position: relative; flex: 1; min-width: 0; min-height: 0 }
 .stage canvas { position: absolute; inset: 0; width: 100%; height: 100%; outline: none }
+.editing canvas { cursor: crosshair; touch-action: manipulation; -webkit-tap-highlight-color: transparent }
 
 .bar { display: flex; gap: 0.8rem; align-items: center; padding: 0.7rem 1rem; color: var(--paper) }
 
@@ -98,4 +99,8 @@ main.with-panel { flex-direction: row-reverse }
   main.with-panel { flex-direction: column }
   .tools { flex-direction: column }
   .panel { width: auto; max-height: 70dvh; padding: 1rem 1.2rem; border-top: 4px solid var(--ink); border-right: 0 }
+
+  /* The kitchen mustn't move between two taps, whatever the editor's panel says. */
+  .editing .stage { flex: none; max-height: 60dvh; aspect-ratio: 3 / 2 }
+  .editing .panel { flex: 1; min-height: 0; max-height: none }
 }

@@ -1,12 +1,14 @@
-// The page: a canvas, with the menu or the results beside it or the gauges under it.
+// The page: a canvas, with the menu, the editor or the results beside it or the gauges under it.
 import browser
 import icons { Icon }
 import ./audio
 import ./commands
+import ./editing
 import ./game
 import ./input
 import ./rules/coach
 import ./views/dashboard { Dashboard }
+import ./views/editor { Editor }
 import ./views/menu { Menu }
 import ./views/pause { Pause }
 import ./views/results { Results }
@@ -24,6 +26,7 @@ view Page() {
   <main
     class="light"
     class.with-panel={not @is_in_flight}
+    class.editing={game.screen == :editor}
     on.keydown={press_key(event)}
     on.keyup={input.release(event.code)}
   >
@@ -33,12 +36,15 @@ view Page() {
         tabindex="-1"
         role="img"
         aria-label="The kitchen"
+        on.pointerup={if game.screen == :editor { editing.aim_at(event) }}
+        on.click={if game.screen == :editor { editing.place() }}
         on.mount={await game.run(element)}
       ></canvas>
       if @is_in_flight { <Coach/> }
     </div>
     match game.screen {
       :menu => <Menu/>
+      :editor => <Editor/>
       :results(score, is_record) => <Results score={score} is_record={is_record}/>
       :playing | :paused => <Bar/>
     }

@@ -1,10 +1,12 @@
 // The game that's being played, and the loop that moves and draws it.
 import browser
 import storage
+import ./art/guides { Guides }
 import ./art/mural
 import ./art/scene
 import ./art/souvenir
 import ./audio
+import ./editing
 import ./input
 import ./my_route
 import ./rules/bottle { Controls }
@@ -23,12 +25,18 @@ const longest_frame_ms = 100.0
 const encore_ticks = 5 * ticks_per_second
 
 // Behind the menu, the autopilot flies the route that's chosen, if that's a built-in one.
-pub type Screen = menu | playing | paused | results(score: Score, is_record: Bool)
+pub type Screen = menu | editor | playing | paused | results(score: Score, is_record: Bool)
 
 pub var screen = Screen.menu
 pub var world = World.new(:breakfast)
+
 // My route follows its edits, from any tab, until a flight begins.
-pub live route = if @screen == :menu and @choice is :mine(_) { Route.mine(my_route.layout) } else { @choice }
+pub live route = if @screen is :menu | :editor and @choice is :mine(_) {
+  Route.mine(my_route.layout)
+} else {
+  @choice
+}
+
 pub live can_give_up = @world.flight.stage == :flying
 pub live records = @saved.value
 
@@ -37,7 +45,7 @@ live saved = storage.slot("lemonade-lander", Records {})
 var choice = Route.breakfast
 
 // Nobody flies a layout behind the menu, so it's shown with its bottle waiting, and not `world`.
-live is_waiting = @screen == :menu and @choice.layout() is not none
+live is_waiting = @screen is :menu | :editor and @choice.layout() is not none
 var waiting_ticks = 0
 
 var pilot = Pilot()
@@ -51,6 +59,11 @@ var painted_stains: Int? = none
 var spare_time = 0
 
 pub fn show_menu(chosen: Route) { begin(chosen, :menu) }
+
+pub fn show_editor() {
+  begin(:mine(my_route.layout), :editor)
+  editing.begin()
+}
 
 pub fn play(chosen: Route) {
   begin(chosen, :playing)
@@ -107,7 +120,8 @@ pub fn run(canvas: HTMLCanvasElement) {
   loop {
     paint_picture()
     if @is_waiting {
-      scene.draw_waiting(canvas, @picture, @route, F64(@waiting_ticks) * tick_seconds)
+      shown = if @screen == :editor { editing.guides } else { Guides {} }
+      scene.draw_waiting(canvas, @picture, @route, shown, F64(@waiting_ticks) * tick_seconds)
     } else {
       scene.draw(canvas, @picture, @world, @camera)
     }
@@ -134,14 +148,16 @@ fn pass_time(ms: F64) {
   while @spare_time >= 1000 {
     @spare_time -= 1000
     match @screen {
-      :menu => demonstrate()
+      :menu | :editor => demonstrate()
       :playing => fly()
       :results(_, _) => _ = @world.advance(Controls {})
       :paused => {}
     }
   }
 
-  if not @is_waiting { @camera.ease_toward(Camera.following(@world.flight), ms / 1000.0) }
+  if not @is_waiting {
+    @camera.ease_toward(Camera.following(@world.flight), ms / 1000.0)
+  }
 }
 
 fn fly() {

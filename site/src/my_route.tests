@@ -89,11 +89,11 @@ test "the steam is drawn over the pot just when it's on, behind the menu and in 
 
 test "a new bottle comes to the lemonade, and the advice says where that is" {
   set_time_limit(120s)
-  (x, y, place) = each((1500, 1290, "the floor"), (1700, 400, "the tin shelf"))
+  (x, y, top) = each((1500, 1290, "the floor"), (1700, 400, "the tin shelf"))
   tab = fly_mine("lemonade.{x}.{y}-limeade.1700.1290-steam")
   waggle(tab, 1)
   tab.press("r")
-  expect tab.texts(css(".coach")) == ["Down the sink. A new bottle is coming to {place}."]
+  expect tab.texts(css(".coach")) == ["Down the sink. A new bottle is coming to {top}."]
   wait(2s)
   expect [reading(tab, "Lemonade"), reading(tab, "Spills")] == ["400 ml", "1"]
   expect tab.texts(css(".coach")) == ["Lemonade is honest and steady. Waggle ← and → for pressure."]

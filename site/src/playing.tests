@@ -96,11 +96,37 @@ pub fn choices(tab: BrowserTab) -> (Int, Text?, Text) {
 
 // The color at a place in the kitchen, while the whole of it is showing.
 pub fn kitchen_color(tab: BrowserTab, x: F64, y: F64) -> (Int, Int, Int) {
+  (across, down) = kitchen_pixel(tab, x, y)
+  color = tab.color_at(css("canvas"), across, down)
+  (color.r, color.g, color.b)
+}
+
+pub fn kitchen_pixel(tab: BrowserTab, x: F64, y: F64) -> (F64, F64) {
   canvas = tab.bounding_box(css("canvas"))
   scale = min(canvas.width / 2500.0, canvas.height / 1450.0)
-  across = canvas.width / 2.0 + (x - 1200.0) * scale
-  color = tab.color_at(css("canvas"), across, canvas.height / 2.0 + (y - 675.0) * scale)
-  (color.r, color.g, color.b)
+  (canvas.width / 2.0 + (x - 1200.0) * scale, canvas.height / 2.0 + (y - 675.0) * scale)
+}
+
+pub fn click_kitchen(tab: BrowserTab, x: F64, y: F64) {
+  (across, down) = kitchen_pixel(tab, x, y)
+  tab.point_at(css("canvas"), across, down)
+  tab.pointer_down()
+  tab.pointer_up()
+}
+
+// Chooses a drink in the editor, clicks in the kitchen, and returns what the editor says.
+pub fn set_out(tab: BrowserTab, drink: Drink, x: F64, y: F64) -> Text {
+  tab.click(drink.title)
+  click_kitchen(tab, x, y)
+  tab.texts(css(".notice"))[0]
+}
+
+// What the editor lists for each drink that has a coaster.
+pub fn listed(tab: BrowserTab) -> List<Text> {
+  spots = tab.texts(css(".drink small"))
+  Drink.all
+    .map(drink => "{drink.title} {spots[Int(drink)]}")
+    .filter(row => not row.ends_with("No coaster"))
 }
 
 // Presses and lets go of whichever keys differ.

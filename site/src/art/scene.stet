@@ -10,6 +10,7 @@ import ../rules/world { World }
 import ./coasters
 import ./drafts
 import ./furniture
+import ./guides { Guides }
 import ./halo
 import ./mess
 import ./sketch { Pen, box, dot, fill, ink, line, oval, paper, pen_of }
@@ -27,12 +28,19 @@ pub fn draw(canvas: HTMLCanvasElement, mural: HTMLCanvasElement, world: World, c
 }
 
 // The whole kitchen with a route set out in it, and a bottle waiting on the first coaster.
-pub fn draw_waiting(canvas: HTMLCanvasElement, mural: HTMLCanvasElement, route: Route, seconds: F64) {
-  (pen, _) = backdrop(canvas, mural, whole_kitchen) else return
+pub fn draw_waiting(
+  canvas: HTMLCanvasElement,
+  mural: HTMLCanvasElement,
+  route: Route,
+  guides: Guides,
+  seconds: F64,
+) {
+  (pen, framing) = backdrop(canvas, mural, whole_kitchen) else return
   start = route.coasters()[0]
   bottle = Bottle.fresh(start.drink, start.ground)
   cat_eyes(pen, bottle.body.position)
   drafts.draw(pen, route, seconds)
+  guides.draw_allowed(pen, 1.0 / framing.scale)
   coasters.draw(pen, route, [0], seconds)
   rocket.draw(pen, bottle, false, seconds)
   pen.restore()
@@ -40,7 +48,11 @@ pub fn draw_waiting(canvas: HTMLCanvasElement, mural: HTMLCanvasElement, route: 
 
 // Draws the mural, if the canvas has any room. The pen measures in the kitchen's units until it's
 // restored.
-fn backdrop(canvas: HTMLCanvasElement, mural: HTMLCanvasElement, camera: Camera) -> (Pen, Framing)? {
+fn backdrop(
+  canvas: HTMLCanvasElement,
+  mural: HTMLCanvasElement,
+  camera: Camera,
+) -> (Pen, Framing)? {
   screen = point(F64(canvas.client_width), F64(canvas.client_height))
   if screen.x < 1.0 or screen.y < 1.0 { return none }
   pen = cleared(canvas, screen)

@@ -51,3 +51,4 @@ fn offset_along(screen: F64, picture: F64, focus: F64) -> F64 {
 }
 
 pub fn Framing.on_screen(self, place: Point) -> Point { place * @scale + @offset }
+pub fn Framing.in_kitchen(self, pixel: Point) -> Point { (pixel - @offset) / @scale }

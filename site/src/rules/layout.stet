@@ -48,8 +48,7 @@ pub spec fn is_lawful(placings: [Placing]) -> Bool {
 }
 
 fn coaster_at(placing: Placing) -> Coaster {
-  top = placing.spot.top() else panic("a coaster lies on something")
-  Coaster { ground: placing.spot.ground(), drink: placing.drink, place: top.title }
+  Coaster { ground: placing.spot.ground(), drink: placing.drink, place: placing.spot.place_name() }
 }
 
 fn crowds(one: Spot, other: Spot) -> Bool { one.y == other.y and (one.x - other.x).abs() < spacing }

@@ -24,6 +24,9 @@ pub fn Spot.top(self) -> Top? {
   })
 }
 
+// What the advice calls that top.
+pub fn Spot.place_name(self) -> Str { @top()?.title else panic("a coaster lies on something") }
+
 // This spells out the rule in its own numbers, so that it shares no slip with the code.
 pub spec fn is_open(spot: Spot) -> Bool {
   (x, y) = (F64(spot.x), F64(spot.y))

@@ -49,6 +49,9 @@ h1 small { display: block; color: var(--ink); font-size: 0.45em; line-height: 1.
 .route small { grid-column: 1 / -1; color: #5d5a73; font-size: 0.8rem }
 .route .best { display: flex; gap: 0.5rem; align-items: center; color: var(--ink); font-weight: 700 }
 
+.mine { display: grid; grid-template-columns: 1fr auto; gap: 0.45rem }
+.mine .edit { height: auto; border: 2px solid var(--ink); background: #fff; color: var(--ink); font-weight: 700 }
+
 .fly { display: grid; border-radius: 0 0 var(--radius) var(--radius); background: var(--paper) }
 .fly p { margin: 0; padding-block: 0.3rem; font-size: 0.85rem; font-weight: 700; text-align: center }
 

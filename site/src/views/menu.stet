@@ -16,7 +16,10 @@ pub view Menu() {
     <HowToFly/>
     <div class="routes" role="group" aria-label="Route">
       for route in built_in key route.short_name() { <RouteButton route={route}/> }
-      <RouteButton route={:mine(my_route.layout)}/>
+      <div class="mine">
+        <RouteButton route={:mine(my_route.layout)}/>
+        <button class="edit" on.click={game.show_editor()}>"Edit"</button>
+      </div>
     </div>
     <FlyButton autofocus/>
   </section>
@@ -26,7 +29,9 @@ pub view FlyButton(...button) {
   can_fly = game.route.can_be_flown()
 
   <div class="fly">
-    if not can_fly { <p id="why-not">"There's nowhere to land. Add a second coaster to fly."</p> }
+    if not can_fly {
+      <p id="why-not">"There's nowhere to land. Add a second coaster to fly."</p>
+    }
     <button
       class="go"
       disabled={not can_fly}
