@@ -20,6 +20,7 @@ main { display: flex; flex-direction: column; height: 100dvh; overflow: hidden; 
 .stage { position: relative; flex: 1; min-width: 0; min-height: 0 }
 .stage canvas { position: absolute; inset: 0; width: 100%; height: 100%; outline: none }
 .editing canvas { cursor: crosshair; touch-action: manipulation; -webkit-tap-highlight-color: transparent }
+.editing canvas:focus-visible { outline: 3px solid var(--lemon); outline-offset: -6px }
 
 .bar { display: flex; gap: 0.8rem; align-items: center; padding: 0.7rem 1rem; color: var(--paper) }
 

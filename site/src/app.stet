@@ -15,6 +15,7 @@ import ./views/results { Results }
 import ./views/thumbs { ThumbPad }
 
 fn press_key(event: KeyEvent) {
+  if game.screen == :editor { editing.steer(event) }
   if game.screen != :playing { return }
   input.press_key(event)
   commands.press_key(event)
@@ -22,22 +23,28 @@ fn press_key(event: KeyEvent) {
 
 view Page() {
   live is_in_flight = game.screen is :playing | :paused
+  live is_editing = game.screen == :editor
 
   <main
     class="light"
     class.with-panel={not @is_in_flight}
-    class.editing={game.screen == :editor}
+    class.editing={@is_editing}
     on.keydown={press_key(event)}
     on.keyup={input.release(event.code)}
   >
-    <div class="stage">
+    <div
+      class="stage"
+      role="presentation"
+      on.pointerup={if @is_editing { editing.aim_at(event) }}
+      on.click={if @is_editing { editing.place() }}
+    >
       <canvas
         id="kitchen"
-        tabindex="-1"
-        role="img"
+        tabindex={if @is_editing { 0 } else { -1 }}
+        role={if @is_editing { "application" } else { "img" }}
         aria-label="The kitchen"
-        on.pointerup={if game.screen == :editor { editing.aim_at(event) }}
-        on.click={if game.screen == :editor { editing.place() }}
+        aria-describedby={if @is_editing { "editor-keys" }}
+        on.keydown={if @is_editing { editing.press_in_kitchen(event) }}
         on.mount={await game.run(element)}
       ></canvas>
       if @is_in_flight { <Coach/> }

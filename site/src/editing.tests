@@ -142,3 +142,64 @@ test "on a phone, either way up, taps lay out a route and the kitchen keeps stil
   tab.tap("Fly!")
   expect reading(tab, "Coasters") == "0 of 1"
 }
+
+// Presses Tab until the target has the focus, and then a key.
+fn tab_to(tab: BrowserTab, target: Str, key: Str) {
+  for _ in 0..30 {
+    if tab.is_focused(target) { return tab.press(key) }
+    tab.press("tab")
+  }
+
+  panic("Tab never reaches {target}")
+}
+
+fn press_each(tab: BrowserTab, keys: Str) {
+  for key in keys.split(' ') { tab.press(key) }
+}
+
+test "a route can be laid out and flown by keys alone" {
+  set_time_limit(120s)
+  tab = open_menu()
+  tab_to(tab, "Edit", "enter")
+  expect tab.is_focused("Cherryade")
+  press_each(tab, "right right shift+left enter")
+  expect listed(tab) == ["Lemonade (430, 1000)", "Cherryade (895, 1000)"]
+
+  tab_to(tab, "Limeade", "space")
+  press_each(tab, "up up up up left left left down shift+up")
+  expect tab.texts(css(".notice")) == ["The cross is at (745, 845)."]
+  wait(100ms)
+  expect kitchen_color(tab, 745.0, 865.0) == (44, 42, 61)
+  tab.press("space")
+  expect listed(tab) == ["Lemonade (430, 1000)", "Cherryade (895, 1000)", "Limeade (745, 800)"]
+
+  // The cross stops at the ceiling, which is too far from any shelf.
+  for _ in 0..20 { tab.press("up") }
+  expect tab.texts(css(".notice")) == ["The cross is at (745, 0)."]
+  tab.press("shift+enter")
+  expect tab.texts(css(".notice")) == [no_room]
+
+  tab_to(tab, "Remove Cherryade", "enter")
+  tab_to(tab, "Breeze", "space")
+  expect tab.stored(:local, route_key) == `"lemonade.430.1000-limeade.745.800-breeze"`
+  tab_to(tab, "Fly!", "enter")
+  press_each(tab, "left enter space")
+  expect reading(tab, "Coasters") == "0 of 1"
+  expect tab.stored(:local, route_key) == `"lemonade.430.1000-limeade.745.800-breeze"`
+}
+
+test "leaving the editor gives the focus to Fly!, or to Edit if there's nothing to fly" {
+  tab = open_editor()
+  tab.press_in("Done", "enter")
+  expect tab.is_focused("Edit")
+  press_each(tab, "enter down enter")
+  tab.press_in("Done", "enter")
+  expect tab.is_focused("Fly!")
+}
+
+test "clicking and typing at random in the editor breaks nothing" {
+  set_time_limit(3m)
+  tab = open_editor()
+  tab.set_frame_rate(4)
+  tab.run_random_steps(40)
+}

@@ -43,6 +43,7 @@ pub fn draw_waiting(
   guides.draw_allowed(pen, 1.0 / framing.scale)
   coasters.draw(pen, route, [0], seconds)
   rocket.draw(pen, bottle, false, seconds)
+  guides.draw_cross(pen, 1.0 / framing.scale)
   pen.restore()
 }
 

@@ -34,6 +34,8 @@ h1 { margin: 0; font-size: 2rem; font-weight: 800; line-height: 1.1 }
 .switches { display: flex; gap: 1.5rem }
 .switches label { margin: 0; font-weight: 700 }
 
+.keys { margin: 0; color: #5d5a73; font-size: 0.85rem; line-height: 1.3 }
+
 @media (width < 45rem), (height < 44rem) {
   h1 { font-size: 1.4rem }
   .drink-list { grid-template-columns: 1fr 1fr }

@@ -3,6 +3,7 @@ import icons { Icon }
 import ../art/colors { color_of }
 import ../editing
 import ../game
+import ../input
 import ../my_route
 import ../rules/drinks { Drink }
 import ../rules/routes { Draft }
@@ -26,6 +27,11 @@ pub view Editor() {
       <DraftSwitch draft={:steam} name="Steam"/>
       <DraftSwitch draft={:breeze} name="Breeze"/>
     </div>
+    if not input.is_touch_screen {
+      <p id="editor-keys" class="keys">
+        "By keys: the arrows aim, finely with Shift, and Enter places."
+      </p>
+    }
     <FlyButton/>
   </section>
 }

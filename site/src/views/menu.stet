@@ -8,6 +8,9 @@ import ../rules/routes { Route, built_in }
 import ./lemons { Lemons }
 
 pub view Menu() {
+  // If the menu opens with Fly! disabled, Edit takes the focus in its place.
+  var is_stranded = not game.route.can_be_flown()
+
   <section class="panel" aria-label="Menu">
     <hgroup>
       <h1><small>"The "</small>"Lemonade Lander"</h1>
@@ -18,7 +21,7 @@ pub view Menu() {
       for route in built_in key route.short_name() { <RouteButton route={route}/> }
       <div class="mine">
         <RouteButton route={:mine(my_route.layout)}/>
-        <button class="edit" on.click={game.show_editor()}>"Edit"</button>
+        <button class="edit" autofocus={@is_stranded} on.click={game.show_editor()}>"Edit"</button>
       </div>
     </div>
     <FlyButton autofocus/>
