@@ -174,10 +174,8 @@ fn finish(score: Score) {
 pub action save_picture() {
   skip if running
 
-  (time, mess) = (readouts.clock(@world.flight.ticks), readouts.milliliters(@world.spray.stuck))
-  caption = "The Lemonade Lander  ·  {@route.title()} in {time}  ·  {mess} on the kitchen"
   name = "lemonade-lander-{@route.short_name()}.png"
-  png = await souvenir.draw(@picture, @world, caption).blob("image/png")
+  png = await souvenir.draw(@picture, @world, readouts.caption(@world)).blob("image/png")
     else panic("the browser couldn't make the picture")
   Files.download(File([png], name, type: "image/png"))
 }

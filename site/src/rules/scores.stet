@@ -54,6 +54,17 @@ fn key_of(route: Route) -> Text {
 
 pub fn Records.best_for(self, route: Route) -> Best? { @routes.get(key_of(route)) }
 
+// What a link to the route holds. There's one only for a layout that has been finished.
+pub fn Records.code_to_share(self, route: Route) -> Text? {
+  claim (result is not none) == (route.layout() is not none and @best_for(route) is not none)
+  claim if result is some(code) {
+    route.layout() is some(layout) and code == codes.write(layout)
+  }
+
+  layout = try route.layout()
+  if @best_for(route) is none { none } else { codes.write(layout) }
+}
+
 // Returns whether the score beat an earlier time.
 pub fn Records.add(edit self, score: Score) -> Bool {
   // A record never gets worse, and is at least as good as the flight that was just made.

@@ -6,6 +6,7 @@ import ../my_route
 import ../rules/readouts
 import ../rules/routes { Route, built_in }
 import ./lemons { Lemons }
+import ./share { Share }
 
 pub view Menu() {
   // If the menu opens with Fly! disabled, Edit takes the focus in its place.
@@ -24,6 +25,7 @@ pub view Menu() {
         <button class="edit" autofocus={@is_stranded} on.click={game.show_editor()}>"Edit"</button>
       </div>
     </div>
+    <Share route={game.route}/>
     <FlyButton autofocus/>
   </section>
 }

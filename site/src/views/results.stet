@@ -3,6 +3,7 @@ import ../game
 import ../rules/readouts
 import ../rules/scores { Score }
 import ./lemons { Lemon }
+import ./share { Share }
 
 // How long a player may go on flying before they see that the flight is over.
 const reaction_time = 1s
@@ -40,6 +41,7 @@ pub view Results(score: Score, is_record: Bool) {
     if score.route.next() is some(route) {
       <button class="go" on.click={game.play(route)}>"Next: {route.title()}"</button>
     }
+    <Share route={score.route}/>
     <div class="choices">
       <button on.click={game.play(score.route)}>"Again"</button>
       <button on.click={game.save_picture()}>"Save picture"</button>
