@@ -1,5 +1,6 @@
 // The game that's being played, and the loop that moves and draws it.
 import browser
+import router
 import storage
 import ./art/guides { Guides }
 import ./art/mural
@@ -40,6 +41,10 @@ pub live route = if @screen is :menu | :editor and @choice is :mine(_) {
 pub live can_give_up = @world.flight.stage == :flying
 pub live records = @saved.value
 
+// A link has its route after the `#`, which a browser never sends to the server.
+pub live shared_route = Route.linked(router.fragment())
+pub var is_link_refused = false
+
 live saved = storage.slot("lemonade-lander", Records {})
 
 var choice = Route.breakfast
@@ -60,6 +65,14 @@ var spare_time = 0
 
 pub fn show_menu(chosen: Route) { begin(chosen, :menu) }
 
+// A link that's pasted into a tab that has the game already doesn't load the page again.
+task open_link {
+  restart on router.fragment()
+
+  show_menu(@shared_route else :breakfast)
+  @is_link_refused = @shared_route is none and not router.fragment().is_empty()
+}
+
 pub fn show_editor() {
   begin(:mine(my_route.layout), :editor)
   editing.begin()
@@ -75,6 +88,7 @@ pub fn play(chosen: Route) {
 fn begin(chosen: Route, next_screen: Screen) {
   @screen = next_screen
   @choice = chosen
+  if next_screen != :menu { @is_link_refused = false }
   if @is_waiting { @camera.closeness = 0.0 } else { @world = World.new(chosen) }
   @pilot = Pilot()
   @painted_stains = none

@@ -1,4 +1,5 @@
 // The trips round the kitchen: where their coasters lie, and how the air moves.
+import ./codes
 import ./drinks { Drink }
 import ./geometry { Point, Rect, point, rect }
 import ./layout { Layout }
@@ -18,6 +19,19 @@ pub table Draft | area: Rect                         | push: Point {
 pub type Route = breakfast | teatime | midnight | mine(Layout) | shared(Layout)
 
 pub const built_in: List<Route> = [:breakfast, :teatime, :midnight]
+
+// The route that a link's code describes, if it's one that could have been laid out and flown.
+pub fn Route.linked(code: Str) -> Route? {
+  claim if result is some(route) { route is :shared(_) and route.can_be_flown() }
+  claim if codes.parse(code) is some(layout) and layout.coasters.size >= 2 {
+    identical(result, some(Route.shared(layout)))
+  } else {
+    result is none
+  }
+
+  route = Route.shared(try codes.parse(code))
+  if route.can_be_flown() { route } else { none }
+}
 
 pub fn Route.layout(self) -> read Layout? {
   match self {

@@ -31,6 +31,8 @@ h1 small { display: block; color: var(--ink); font-size: 0.45em; line-height: 1.
 
 .coaster { flex: 1; height: 1.1rem; border: 2px solid var(--ink); border-radius: 50%; background: #ff8fcf; box-shadow: inset 0 0 0 3px #fff }
 
+.refusal { margin: 0; padding: 0.5rem 0.8rem; border: 2px solid var(--ink); border-radius: var(--radius); background: #ffd9d0; font-weight: 700 }
+
 .routes { display: grid; gap: 0.45rem }
 
 .route {

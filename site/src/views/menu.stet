@@ -17,13 +17,15 @@ pub view Menu() {
       <h1><small>"The "</small>"Lemonade Lander"</h1>
       <p>"Fly a soda bottle to every coaster in the kitchen. Someone else can mop."</p>
     </hgroup>
+    if game.is_link_refused { <p class="refusal" role="alert">"That link isn't a route."</p> }
     <HowToFly/>
     <div class="routes" role="group" aria-label="Route">
       for route in built_in key route.short_name() { <RouteButton route={route}/> }
       <div class="mine">
         <RouteButton route={:mine(my_route.layout)}/>
-        <button class="edit" autofocus={@is_stranded} on.click={game.show_editor()}>"Edit"</button>
+        <button class="edit" autofocus={@is_stranded} disabled={game.route is :shared(_)} on.click={game.show_editor()}>"Edit"</button>
       </div>
+      if game.shared_route is some(route) { <RouteButton route={route}/> }
     </div>
     <Share route={game.route}/>
     <FlyButton autofocus/>
