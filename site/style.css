@@ -65,7 +65,9 @@ main.with-panel { flex-direction: row-reverse }
 .panel hgroup p { margin: 0; color: #5d5a73; line-height: 1.35 }
 
 /* If the panel has to scroll, its main button stays in sight. */
-.panel > .go, .panel > .fly { position: sticky; bottom: 0 }
+.panel > .go, .dock { position: sticky; bottom: 0 }
+.panel > :has(~ .dock) :is(button, input) { scroll-margin-bottom: 9.5rem }
+.dock { display: grid; gap: 0.45rem; background: var(--paper); box-shadow: 0 -0.4rem var(--paper), 0 1.2rem var(--paper) }
 
 .go {
   height: auto;

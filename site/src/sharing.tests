@@ -181,3 +181,21 @@ test "the longest link fits a phone's menu, and isn't offered for another layout
   tab.click("My route")
   expect not offers_link(tab)
 }
+
+test "however short the screen, the menu shows Shared route and Copy link without scrolling" {
+  set_time_limit(120s)
+  (width, height) = each((1280, 800), (1366, 660), (360, 720), (667, 375))
+  tab = open_keeping(three_coasters, address: "/#{breakfast_code}")
+  tab.store(:local, "lemonade-lander", record_for(breakfast_code))
+  tab.resize(width, height)
+  tab.reload()
+  wait(200ms)
+  var bottom = tab.bounding_box(css(".panel")).y
+  for target in ["Shared route", "Copy link", "Fly!"] {
+    box = tab.bounding_box(target)
+    expect box.y >= bottom
+    bottom = box.y + box.height
+  }
+
+  expect bottom <= F64(height)
+}

@@ -32,7 +32,7 @@ pub view Editor() {
         "By keys: the arrows aim, finely with Shift, and Enter places."
       </p>
     }
-    <FlyButton/>
+    <div class="dock"><FlyButton/></div>
   </section>
 }
 

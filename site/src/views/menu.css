@@ -54,8 +54,8 @@ h1 small { display: block; color: var(--ink); font-size: 0.45em; line-height: 1.
 .mine { display: grid; grid-template-columns: 1fr auto; gap: 0.45rem }
 .mine .edit { height: auto; border: 2px solid var(--ink); background: #fff; color: var(--ink); font-weight: 700 }
 
-.fly { display: grid; border-radius: 0 0 var(--radius) var(--radius); background: var(--paper) }
-.fly p { margin: 0; padding-block: 0.3rem; font-size: 0.85rem; font-weight: 700; text-align: center }
+.fly { display: grid }
+.fly p { margin: 0; padding-bottom: 0.3rem; font-size: 0.85rem; font-weight: 700; text-align: center }
 
 .drinks { display: flex; gap: 3px }
 .drinks i { width: 0.8rem; height: 0.8rem; border: 2px solid var(--ink); border-radius: 50% }

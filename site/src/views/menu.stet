@@ -12,23 +12,45 @@ pub view Menu() {
   // If the menu opens with Fly! disabled, Edit takes the focus in its place.
   var is_stranded = not game.route.can_be_flown()
 
+  // The layouts come last, where a short screen would hide them.
+  task reveal_layout {
+    run while game.route.layout() is not none
+    restart on game.route.short_name()
+
+    await next_draw()
+    Window.scroll_into_view("route-{game.route.short_name()}")
+  }
+
   <section class="panel" aria-label="Menu">
     <hgroup>
       <h1><small>"The "</small>"Lemonade Lander"</h1>
       <p>"Fly a soda bottle to every coaster in the kitchen. Someone else can mop."</p>
     </hgroup>
-    if game.is_link_refused { <p class="refusal" role="alert">"That link isn't a route."</p> }
+    if game.is_link_refused {
+      <p id="refusal" class="refusal" role="alert" on.mount={Window.scroll_into_view("refusal")}>
+        "That link isn't a route."
+      </p>
+    }
     <HowToFly/>
     <div class="routes" role="group" aria-label="Route">
       for route in built_in key route.short_name() { <RouteButton route={route}/> }
       <div class="mine">
         <RouteButton route={:mine(my_route.layout)}/>
-        <button class="edit" autofocus={@is_stranded} disabled={game.route is :shared(_)} on.click={game.show_editor()}>"Edit"</button>
+        <button
+          class="edit"
+          autofocus={@is_stranded}
+          disabled={game.route is :shared(_)}
+          on.click={game.show_editor()}
+        >
+          "Edit"
+        </button>
       </div>
       if game.shared_route is some(route) { <RouteButton route={route}/> }
     </div>
-    <Share route={game.route}/>
-    <FlyButton autofocus/>
+    <div class="dock">
+      <Share route={game.route}/>
+      <FlyButton autofocus/>
+    </div>
   </section>
 }
 
@@ -74,6 +96,7 @@ pub view HowToFly() {
 
 view RouteButton(route: Route) {
   <button
+    id="route-{route.short_name()}"
     class="plain route"
     aria-label={route.title()}
     aria-pressed={route == game.route}
