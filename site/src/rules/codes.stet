@@ -79,9 +79,15 @@ fn parse_placing(word: Str) -> Placing? {
   Placing { drink: try Drink.from_name(name), spot: Spot { x: try x.to_int(), y: try y.to_int() } }
 }
 
-// A code reads back as exactly the layout that it was written from, so no two layouts share one.
+// A code reads back as exactly the layout that it was written from.
 pub proof fn reads_back(layout: Layout) {
   claim if write(layout) returns code {
     if parse(code) returns parsed { identical(parsed, some(layout)) }
   }
+}
+
+pub proof fn only_one_layout(one: Layout, other: Layout) {
+  claim (write(one) == write(other)) == identical(one, other)
+
+  prove if write(one) == write(other) { identical(one.placings, other.placings) }
 }

@@ -30,7 +30,7 @@ claim every one: kitchen.Top {
   every other: kitchen.Top { one == other or one.bounds.top != other.bounds.top }
 }
 
-spec fn are_spaced(one: Spot, other: Spot) -> Bool {
+pub spec fn are_spaced(one: Spot, other: Spot) -> Bool {
   one.y != other.y or one.x - other.x >= 200 or other.x - one.x >= 200
 }
 

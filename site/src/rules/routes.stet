@@ -2,9 +2,9 @@
 import ./codes
 import ./drinks { Drink }
 import ./geometry { Point, Rect, point, rect }
-import ./layout { Layout }
+import ./layout { Layout, are_spaced }
 import ./par
-import ./spots { Spot, is_open }
+import ./spots { Spot, is_open, open_spots, spot_at }
 
 pub const coaster_radius = 62.0
 
@@ -31,6 +31,13 @@ pub fn Route.linked(code: Str) -> Route? {
 
   route = Route.shared(try codes.parse(code))
   if route.can_be_flown() { route } else { none }
+}
+
+// A link opens exactly the layout that it was copied from.
+pub proof fn links_open_their_layout(layout: Layout) {
+  claim if layout.coasters.size >= 2 and codes.write(layout) returns code {
+    if Route.linked(code) returns opened { identical(opened, some(Route.shared(layout))) }
+  }
 }
 
 pub fn Route.layout(self) -> read Layout? {
@@ -125,18 +132,42 @@ pub fn Route.coasters(self) -> [Coaster] {
   }
 }
 
+// The build finds these, which saves the proof from having to.
+const built_in_spots: List<Spot> = open_spots().filter(
+  spot => built_in.any(route => route.coasters().any(coaster => coaster.ground == spot.ground()))
+)
+
 // On every route, each coaster has a drink of its own, at an allowed place.
 pub proof fn coasters_are_allowed(route: Route) {
   spec coasters = route.coasters()
   claim coasters[0].drink == :lemonade
   claim every coaster in coasters {
-    any spot: Spot { is_open(spot) and coaster.ground == spot.ground() }
+    is_open(spot_at(coaster.ground)) and coaster.ground == spot_at(coaster.ground).ground()
   }
 
   claim every i, one in coasters {
-    every other in coasters[..i] {
-      one.drink != other.drink
-        and (one.ground.y != other.ground.y or (one.ground.x - other.ground.x).abs() >= 200.0)
+    every j, other in coasters {
+      i == j
+        or (one.drink != other.drink and are_spaced(spot_at(one.ground), spot_at(other.ground)))
+    }
+  }
+
+  if route.layout() is some(layout) {
+    prove every i, placing in layout.placings {
+      spot_at(coasters[i].ground) == placing.spot and coasters[i].ground == placing.spot.ground()
+    } by {
+      spots.loses_nothing_as_a_point(placing.spot)
+    }
+  } else {
+    prove every coaster in coasters {
+      built_in_spots.any(spot => identical(coaster.ground, spot.ground()))
+    }
+
+    prove every spot in built_in_spots { is_open(spot) }
+    prove every spot in built_in_spots {
+      spot_at(spot.ground()) == spot and spot.ground() == spot.ground()
+    } by {
+      spots.loses_nothing_as_a_point(spot)
     }
   }
 }

@@ -25,9 +25,9 @@ pub fn Score.is_clean(self) -> Bool { @spills == 0 }
 pub fn Score.is_under_par(self) -> Bool { @ticks < @route.par_seconds() * ticks_per_second }
 
 // The results show each of those as a lemon of its own, so it's not enough that they add up.
-claim every score: Score {
-  score.is_clean() == (score.spills == 0)
-    and score.is_under_par() == (score.ticks < score.route.par_seconds() * 120)
+pub proof fn lemons_are_earned(score: Score) {
+  claim score.is_clean() == (score.spills == 0)
+  claim score.is_under_par() == (score.ticks < score.route.par_seconds() * 120)
 }
 
 // There's one for finishing, one for no spills and one for beating par.
@@ -100,5 +100,13 @@ pub fn Records.add(edit self, score: Score) -> Bool {
 // A record shows only for the route that earned it, or for another that has exactly its layout.
 pub proof fn records_stay_apart(one: Route, other: Route) {
   claim (key_of(one) == key_of(other))
-    == if one.layout() is some(layout) { other.layout() == layout } else { one == other }
+    == if one.layout() is some(layout) {
+      identical(other.layout(), some(layout))
+    } else {
+      one == other
+    }
+
+  if one.layout() is some(layout) and other.layout() is some(other_layout) {
+    codes.only_one_layout(layout, other_layout)
+  }
 }

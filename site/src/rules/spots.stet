@@ -30,16 +30,9 @@ pub fn Spot.place_name(self) -> Str { @top()?.title else panic("a coaster lies o
 // This spells out the rule in its own numbers, so that it shares no slip with the code.
 pub spec fn is_open(spot: Spot) -> Bool {
   (x, y) = (F64(spot.x), F64(spot.y))
-  spot.x % 5 == 0
-    and (any top: Top {
-      top.bounds.top == y and top.bounds.left <= x - 62.0 and x + 62.0 <= top.bounds.right
-    })
-    and every solid in kitchen.solids {
-      solid.right <= x - 62.0
-        or x + 62.0 <= solid.left
-        or solid.bottom <= y - 150.0
-        or y <= solid.top
-    }
+  spot.x % 5 == 0 and (any top: Top { lies_on(spot, top) }) and every solid in kitchen.solids {
+    solid.right <= x - 62.0 or x + 62.0 <= solid.left or solid.bottom <= y - 150.0 or y <= solid.top
+  }
 }
 
 pub fn Spot.has_room(self) -> Bool {
@@ -75,4 +68,52 @@ fn spots_on(top: Top) -> List<Spot> {
   }
 
   spots
+}
+
+spec fn lies_on(spot: Spot, top: Top) -> Bool {
+  (x, y) = (F64(spot.x), F64(spot.y))
+  top.bounds.top == y and top.bounds.left <= x - 62.0 and x + 62.0 <= top.bounds.right
+}
+
+// The same in whole units, which are easier to compare, and without the margin.
+spec fn is_along(spot: Spot, top: Top) -> Bool {
+  spot.y == top.bounds.top.to_int_clamped()
+    and top.bounds.left.to_int_clamped() <= spot.x <= top.bounds.right.to_int_clamped()
+}
+
+proof fn in_whole_units(spot: Spot, top: Top) {
+  claim if lies_on(spot, top) { is_along(spot, top) }
+}
+
+// Two tops that are nearly level are nowhere near each other.
+pub proof fn are_far_apart(one: Spot, other: Spot) {
+  claim if is_open(one) { 0 <= one.x <= 2400 and 0 <= one.y <= 1350 }
+  claim if is_open(one) and is_open(other) and one.y != other.y {
+    (one.x - other.x).abs() >= 200 or (one.y - other.y).abs() >= 100
+  }
+
+  prove every top: Top {
+    if lies_on(one, top) { is_along(one, top) }
+  } by {
+    in_whole_units(one, top)
+  }
+
+  prove every top: Top {
+    if lies_on(other, top) { is_along(other, top) }
+  } by {
+    in_whole_units(other, top)
+  }
+}
+
+// The spot that's at a place in the kitchen.
+pub spec fn spot_at(ground: Point) -> Spot {
+  Spot { x: ground.x.to_int_clamped(), y: ground.y.to_int_clamped() }
+}
+
+pub proof fn loses_nothing_as_a_point(spot: Spot) {
+  claim if is_open(spot) {
+    spot_at(spot.ground()) == spot and spot.ground() == spot.ground()
+  }
+
+  are_far_apart(spot, spot)
 }
