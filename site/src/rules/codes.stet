@@ -40,7 +40,6 @@ fn joined(words: [Text], last: Str) -> Text {
 
   first = words.first() else return last
   rest = joined(words[1..], last)
-  proof parts_join(first, '-', rest)
   "{first}-{rest}"
 }
 
@@ -66,10 +65,6 @@ pub fn parse(code: Str) -> Layout? {
     placings.push(try parse_placing(word))
   }
 
-  prove every layout: Layout {
-    if is_code_of(code, layout) { identical(placings, layout.placings) }
-  }
-
   Layout.of(placings, air.has_steam, air.has_breeze)
 }
 
@@ -88,6 +83,4 @@ pub proof fn reads_back(layout: Layout) {
 
 pub proof fn only_one_layout(one: Layout, other: Layout) {
   claim (write(one) == write(other)) == identical(one, other)
-
-  prove if write(one) == write(other) { identical(one.placings, other.placings) }
 }

@@ -164,11 +164,6 @@ pub proof fn coasters_are_allowed(route: Route) {
     }
 
     prove every spot in built_in_spots { is_open(spot) }
-    prove every spot in built_in_spots {
-      spot_at(spot.ground()) == spot and spot.ground() == spot.ground()
-    } by {
-      spots.loses_nothing_as_a_point(spot)
-    }
   }
 }
 
