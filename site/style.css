@@ -86,6 +86,9 @@ main.with-panel { flex-direction: row-reverse }
 .choices { display: flex; gap: 0.5rem }
 .choices button { flex: auto; background: #fff; padding-inline: 0.4rem; border: 2px solid var(--ink); color: var(--ink); font-weight: 700 }
 
+/* This is here, and not with the results, so that it reaches the link's controls too. */
+.unnoticed :is(button, input) { opacity: 0.5; pointer-events: none }
+
 .pause { display: grid; gap: 1rem; width: 26rem; border: 4px solid var(--ink); background: var(--paper); color: var(--ink) }
 .pause > * { margin: 0 }
 

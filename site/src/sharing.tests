@@ -31,7 +31,15 @@ fn fly_like_breakfast(tab: BrowserTab) {
   _ = fly_to_the_end(tab, World.new(:breakfast))
   tab.resize(1280, 800)
   tab.set_frame_rate(10)
-  wait(1500ms)
+
+  // Like the results' other buttons, Copy link takes no tap in the first second.
+  tab.set_clipboard("")
+  wait(850ms)
+  box = tab.bounding_box("Copy link")
+  tab.finger_down(css("main"), box.x + box.width / 2.0, box.y + box.height / 2.0)
+  tab.finger_up()
+  expect tab.copied() == ""
+  wait(650ms)
 }
 
 test "finishing My route earns its lemons, a picture, a record of its own and a link" {

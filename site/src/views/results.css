@@ -7,8 +7,6 @@ mark { padding: 0.15rem 0.6rem; border: 2px solid var(--ink); border-radius: 1re
 ul { display: grid; gap: 0.4rem; margin: 0; padding: 0; font-size: 1.15rem; list-style: none }
 li { display: flex; gap: 0.6rem; align-items: center; margin: 0 }
 
-.unnoticed button { opacity: 0.5; pointer-events: none }
-
 @media (width < 45rem), (height < 40rem) {
   h1 { font-size: 1.4rem }
   .time b { font-size: 2rem }
