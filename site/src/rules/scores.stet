@@ -97,16 +97,36 @@ pub fn Records.add(edit self, score: Score) -> Bool {
   flown.ticks < before.ticks
 }
 
-// A record shows only for the route that earned it, or for another that has exactly its layout.
-pub proof fn records_stay_apart(one: Route, other: Route) {
-  claim (key_of(one) == key_of(other))
-    == if one.layout() is some(layout) {
-      identical(other.layout(), some(layout))
-    } else {
-      one == other
-    }
+spec fn are_alike(one: Route, other: Route) -> Bool {
+  if one.layout() is some(layout) { identical(other.layout(), some(layout)) } else { one == other }
+}
+
+proof fn keys_stay_apart(one: Route, other: Route) {
+  claim (key_of(one) == key_of(other)) == are_alike(one, other)
 
   if one.layout() is some(layout) and other.layout() is some(other_layout) {
     codes.only_one_layout(layout, other_layout)
   }
+}
+
+fn with_score(records: Records, score: Score) -> Records {
+  var next = records
+  _ = next.add(score)
+  next
+}
+
+// A score shows for the route that earned it, or another with exactly its layout, and for no other.
+pub proof fn records_stay_apart(before: Records, score: Score, other: Route) {
+  claim if with_score(before, score) returns after {
+    if after.best_for(other) returns shown {
+      shown
+        == if are_alike(score.route, other) {
+          after.best_for(score.route)
+        } else {
+          before.best_for(other)
+        }
+    }
+  }
+
+  keys_stay_apart(score.route, other)
 }
