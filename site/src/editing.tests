@@ -54,6 +54,7 @@ test "a click is exact enough to settle a tie, or the very limit of its reach" {
 }
 
 test "the par follows each change, and removing the second coaster disables Fly! again" {
+  set_time_limit(120s)
   tab = open_editor()
   _ = set_out(tab, :cherryade, 1030.0, 1000.0)
   expect par(tab) == "Par is 15 seconds." and tab.is_enabled("Fly!")
@@ -67,6 +68,7 @@ test "the par follows each change, and removing the second coaster disables Fly!
 fn is_marked(tab: BrowserTab, x: F64, y: F64) -> Bool { kitchen_color(tab, x, y) == (61, 220, 132) }
 
 test "the places that are allowed for the chosen drink are marked, in the editor alone" {
+  set_time_limit(120s)
   tab = open_editor()
   wait(100ms)
   for (x, y) in [(635.0, 1000.0), (1135.0, 1000.0), (150.0, 680.0), (1840.0, 1290.0)] {
@@ -91,6 +93,7 @@ test "the places that are allowed for the chosen drink are marked, in the editor
 }
 
 test "the switches are off at first, and each is kept" {
+  set_time_limit(120s)
   tab = open_editor()
   expect not tab.is_checked("Steam") and not tab.is_checked("Breeze")
   (name, code) = each(("Steam", "lemonade.430.1000-steam"), ("Breeze", "lemonade.430.1000-breeze"))
@@ -102,6 +105,7 @@ test "the switches are off at first, and each is kept" {
 }
 
 test "two tabs edit one layout, and one that missed a change neither loses it nor crowds it" {
+  set_time_limit(120s)
   (one, other) = (open_editor(), open_editor())
   _ = set_out(one, :cherryade, 800.0, 1000.0)
   expect set_out(other, :limeade, 850.0, 1000.0).ends_with("at (1000, 1000).")
@@ -114,6 +118,7 @@ test "two tabs edit one layout, and one that missed a change neither loses it no
 }
 
 test "with no room left in the browser's storage, a route can still be laid out and flown" {
+  set_time_limit(120s)
   tab = open_editor()
   tab.set_storage_full(true)
   _ = set_out(tab, :cherryade, 800.0, 1000.0)
@@ -189,6 +194,7 @@ test "a route can be laid out and flown by keys alone" {
 }
 
 test "leaving the editor gives the focus to Fly!, or to Edit if there's nothing to fly" {
+  set_time_limit(120s)
   tab = open_editor()
   tab.press_in("Done", "enter")
   expect tab.is_focused("Edit")

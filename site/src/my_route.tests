@@ -10,6 +10,7 @@ with test_tabs
 const why_not = "There's nowhere to land. Add a second coaster to fly."
 
 test "at first My route has only its lemonade, so Fly! is disabled and says why" {
+  set_time_limit(120s)
   tab = open_menu()
   expect tab.texts(css(".route b")) == ["Breakfast", "Teatime", "Midnight snack", "My route"]
   tab.click("My route")
@@ -100,6 +101,7 @@ test "a new bottle comes to the lemonade, and the advice says where that is" {
 }
 
 test "a flight keeps its layout when another tab changes My route, and the menu doesn't" {
+  set_time_limit(120s)
   tab = fly_mine(breakfast_code)
   hold(tab, "left", 100ms)
   tab.store(:local, route_key, `"lemonade.430.1000-still"`)

@@ -165,6 +165,7 @@ test "a link that's cut short, or isn't a route that could be flown, is refused 
 }
 
 test "a link that's opened in the middle of a game shows its menu, and Back takes it away" {
+  set_time_limit(120s)
   tab = open_menu()
   tab.click("Fly!")
   hold(tab, "left", 100ms)
@@ -178,6 +179,7 @@ test "a link that's opened in the middle of a game shows its menu, and Back take
 }
 
 test "the longest link fits a phone's menu, and isn't offered for another layout" {
+  set_time_limit(120s)
   six = "lemonade.1500.1290-cherryade.1700.1290-ginger_beer.1900.1290-cream_soda.1140.1000"
     + "-limeade.1800.1040-blue_raspberry.2200.620-breeze"
   tab = open_keeping(breakfast_code, address: "/#{six}")

@@ -42,6 +42,10 @@ test "a code that couldn't have been laid out is refused" {
   }
 }
 
+test "a code of two megabytes, which is all that an address can hold, is refused" {
+  expect parse("cherryade.185.680-lemonade.430.1000-".repeat(58_000) + "still") is none
+}
+
 test "a code that's garbled is refused" {
   for code in [
     "lemonade.430.1000-still-still", "lemonade.430.1000--still", "lemonade.430-still",
