@@ -34,7 +34,7 @@ A touch screen gets three buttons in place of the keys. The results appear where
 
 ## Your own route
 
-Edit, in the menu, lays out My route. Choose a drink, and click or tap where its coaster goes. Or move the cross with the arrow keys, more finely with Shift, and press Enter or Space. Two switches add Teatime's steam and Midnight snack's breeze, and the light is Breakfast's. Every change is kept at once.
+Edit, in the menu, lays out My route, and is disabled while Shared route is chosen. Choose a drink, and click or tap where its coaster goes. Or move the cross with the arrow keys, more finely with Shift, and press Enter or Space. Two switches add Teatime's steam and Midnight snack's breeze, and the light is Breakfast's. Every change is kept at once.
 
 - Each drink has one coaster at most, so placing it again moves it. The bottle starts on lemonade, which can't be removed, and at first is alone at (430, 1000). It takes a second coaster to fly.
 - A place is *allowed* when its x is a multiple of 5, and it's on top of furniture, a shelf or the floor that reaches 62 units to each side. Nothing solid may be inside the space above it, 124 wide and 150 high, though it may touch that space. Every other drink's coaster on that top has to be at least 200 away. The editor marks the allowed places for the chosen drink.
@@ -53,7 +53,7 @@ Liquid, dissolved gas and free gas are counted in whole units, so that rounding 
 
 The game moves in ticks, 120 to a second. The page can change a flight only by moving it on by a tick, by giving up the bottle or by starting again.
 
-**Proved,** for every tick and whatever the keys:
+**Proved,** on every route, for every tick and whatever the keys:
 
 - **What lies against the nozzle is what comes out.** With the cap lifted and any pressure, something comes out. It's only drink, with the gas that's dissolved in it, if drink is at the nozzle, and only gas if gas is. With the cap shut, nothing does. Working out which one lies there is only tested.
 - **What comes out sets the thrust.** A jet of drink has the full speed for its pressure, and the full thrust too except for the last drops, and gas has at most a tenth of that. There's no thrust without spending something, and letting something out never raises the pressure. Turning thrust into motion is only tested.
@@ -68,9 +68,13 @@ The game moves in ticks, 120 to a second. The page can change a flight only by m
 
 **Also proved:**
 
+- **On every route, each coaster is at an allowed place and has a drink of its own,** and the first is lemonade. That holds whether it's built in, laid out, kept or linked. The list of tops, and the kitchen's measurements, are only tested. That a flight has a second coaster is checked as it starts.
+- A coaster goes to the nearest allowed place within 200 units, with ties settled as above, and if there's none, nothing changes. Placing or removing one leaves the other coasters and the switches alone, and the lemonade can't be removed. Turning a click or the keys into an aim, and keeping the change, are only tested.
+- **A link's code opens exactly the layout that it was written from,** and no code opens a route that breaks the rules or has one coaster. Putting the code in an address and taking it out again, and refusing one that's cut short, are only tested.
+- **Two routes have the same record only if they have exactly the same layout,** and then they always do. A built-in route shares with none. There's a code to share just when the layout has a record. That the menu and the results ask about the right route is only tested.
 - No two drinks have the same amount of gas, liveliness or top pressure.
-- Only a finished flight has a score, with that flight's time and spills, and the lemons are given as above.
-- Adding a score never makes a record worse, or better than what was flown, and leaves the other routes' alone. Saving the records is only tested.
+- Only a finished flight has a score, with that flight's time and spills, and the lemons are given as above. Working out a layout's par is only tested, against every order of its coasters.
+- Adding a score never makes a record worse, or better than what was flown, and leaves the other records alone. Saving the records is only tested.
 - With the sound off, a tick of the flight starts no sound and never turns the hiss up. That nothing else sounds, and that the hiss dies away, are only tested.
 
 These are about calls that return. Most sums and indexes are proved to fit, and the rest are checked as the game runs.
@@ -84,21 +88,24 @@ These are about calls that return. Most sums and indexes are proved to fit, and 
 - The bottle's middle never gets into anything solid, a bottle that has fallen on a coaster can be stood up, and a new bottle does come after a spill.
 - The hardest bump decides a burst, whatever else the bottle is touching, and an upright skid can land.
 - What's solid agrees with what's drawn. The tests read each piece of clutter's outline from the canvas and compare it with the solids both ways, and look for a drawn edge all round the furniture and the room.
-- Every route can be finished under par with no spills, by an autopilot that has only the three keys. It also flies behind the menu.
+- Every built-in route can be finished under par with no spills, by an autopilot that has only the three keys. It also flies behind the menu.
 - The page: its keys and their repeats, in flight and in a pause, its gauges, advice, pausing, touch buttons and records, some pixels of the kitchen, and one whole route that's flown by key presses, with a spill and without.
+- A bottle can start, be waggled and be refilled at every allowed place, with both drafts on. Breakfast's keys finish a layout of its coasters on the same tick, and a layout's steam and breeze push as Teatime's and Midnight snack's do.
+- The editor: by clicks, taps and keys alone, its marks, two tabs editing one layout, and a full storage. A kept route that's damaged starts over.
+- Sharing: a layout is finished and its link copied, and the link is opened and finished in another browser. Every way of cutting that link short is refused.
 - With the sound off, nothing reaches the speakers. With it on, the jet sounds, and a pause silences it.
-- The saved picture shows the kitchen and its stains. The test reads some pixels from the file.
+- The saved picture shows the kitchen and its stains. The test reads some pixels from the file. The caption's words are tested before they're drawn.
 - The kitchen and its stains come back after the browser's graphics are reset.
 
-**Neither:** how it sounds, which nobody has listened to, and how hard it is for a person. The pace was tuned by giving the autopilot slow reactions. No test tells one sound from another, or reads the colors of the dashboard's bars.
+**Neither:** how it sounds, which nobody has listened to, and how hard it is for a person. The pace was tuned by giving the autopilot slow reactions. Nothing shows that every layout can be finished, or under its par. No test has a browser refuse to copy, tells one sound from another, or reads the colors of the dashboard's bars.
 
 ## Where things are
 
-- site/src/rules has the game itself, with no vars or views. Begin with contents.stet, bottle.stet and flight.stet, which hold most of the claims. world.stet carries them to the tick that the page calls.
-- site/src/art draws on the canvas, and site/src/views has the menu, the gauges and the results.
-- site/src/game.stet has the state and the frame loop, and app.stet has the page.
+- site/src/rules has the game itself, with no vars or views. Begin with contents.stet, bottle.stet and flight.stet, which hold most of the claims. world.stet carries them to the tick that the page calls. spots.stet, layout.stet, par.stet and codes.stet have the rules for a route of your own.
+- site/src/art draws on the canvas, and site/src/views has the menu, the editor, the gauges and the results.
+- site/src/game.stet has the state and the frame loop, and app.stet has the page. my_route.stet keeps the layout, and editing.stet has the editor's state.
 - site/src/twin.tests plays the page beside a world of its own, so that a test can compare the canvas with the rules.
 - site/src/png_reader.tests decodes the saved picture for its test.
 - test/graphics_reset.py and test/sound.py each drive a Chromium of their own, since a page test can't reset the graphics or hear.
 
-The page uses Stet's look, icons, dialog and shortcuts. It leaves out toasts, since the advice is one line that follows the flight and not a pile of notices. The three flying keys don't go through shortcuts, which reports a press but not a release.
+The page uses Stet's look, icons, dialog and shortcuts. It leaves out toasts, since the advice is one line that follows the flight and not a pile of notices. What the editor and Copy link say stays beside their controls, where it can't cover the kitchen. It leaves out zoomable too, since editing shows the whole kitchen, and its clicks and arrow keys are needed for placing. The three flying keys don't go through shortcuts, which reports a press but not a release.
