@@ -16,12 +16,13 @@ With `--scripts`, the tests also reset a browser's graphics and measure its soun
 |-|-|
 | ← and →, or A and D | Tilt the bottle. Waggle them to shake gas out of the drink and build pressure. |
 | Space, ↑ or W | Lift the cap, which spends pressure and drink. |
+| ↓ or S | Drop the flight's one mint, which raises the pressure by 1 bar. |
 | R | Take a new bottle, which counts as a spill. |
 | Esc, M | Pause, and turn the sound on or off. |
 
-R and M work in a pause too. There M leaves the game paused, and R does just what the New bottle button does, which is nothing before the first flying key or while a new bottle is on its way. Holding R, Esc or M down does no more than pressing it once.
+R and M work in a pause too. There M leaves the game paused, and R does just what the New bottle button does, which is nothing before the first flying key or while a new bottle is on its way. Holding ↓, S, R, Esc or M down does no more than pressing it once.
 
-A touch screen gets three buttons in place of the keys. The results appear where those were, so their buttons take no taps or clicks for the first second.
+A touch screen gets four buttons in place of the keys. The results appear where those were, so their buttons take no taps or clicks for the first second.
 
 - The bottle flies cap down, on two straws. *Upright* means standing on those, and a fallen bottle can be picked up with a tilt key, unless it's wedged.
 - Three seconds after the bottle first lies fallen on something, the advice asks "Stuck?" and offers a new bottle. It stays, whatever the keys, until the bottle is up or spilled. Only the advice about a sigh, or about having nothing left to fly on, comes first. A wedged bottle is never given up for you, unless it's gone flat. A bottle that jams without falling gets no "Stuck?", though R still gets it out.
@@ -31,6 +32,17 @@ A touch screen gets three buttons in place of the keys. The results appear where
 - Only the speed straight into a surface bursts the bottle, so an upright skid stops on its tacky feet, and can land.
 - There are three built-in routes, and one that you lay out. Each gives a lemon for finishing, one for no spills and one for beating its par. The browser keeps your best time and your most lemons.
 - A picture that hasn't been saved isn't kept. It's gone after Again, Next, Menu or a reload.
+
+## The mint
+
+Each flight has one mint, on every route, and the dashboard shows it as Ready or Used. A refill or a new bottle doesn't bring it back, and a new flight does. It costs no lemon, the flight counts for records as any other does, and the autopilot never drops it.
+
+- The pressure jumps at once by exactly 1 bar, or to the end of its gauge if that's nearer. Fizz left falls as if that had been waggled up. The bottle isn't moved, tilted or sloshed, the cap isn't lifted, and no drink is used.
+- **A mint makes no gas.** It frees what's still dissolved, since the total never grows between refills. So if there's too little fizz left for the whole jump, it frees all that there is, and the pressure rises by less, or not at all.
+- The end of the gauge is where waggling stops too. Gas comes in whole units and never passes the drink's limit, so that can be a millibar short. Readings round down, so cherryade's 4.4 bar may then read 4.3.
+- Once dropped it's used, even if the gauge was full or the drink flat.
+- It works in the air or on the ground, any way up, and whatever other keys are held. But as with the flying keys, a press with Ctrl, Alt or ⌘ is left to the browser, so Ctrl+S doesn't spend it.
+- Before a flying key has started the clock, in a pause, while a new bottle is on its way and after the finish, a press does nothing, then or later, and the mint is kept.
 
 ## Your own route
 
