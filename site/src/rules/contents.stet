@@ -100,8 +100,16 @@ pub fn Contents.shake(edit self, effort: Effort) {
   claim @free - old @free <= lively
   claim @free - old @free == lively or @dissolved == 0 or @pressure() >= @drink.top_pressure - 1
 
+  @free_up_to(effort * @drink.liveliness)
+}
+
+// A mint frees one unit of gas for each unit of room, which is one bar.
+pub fn Contents.add_mint(edit self) { @free_up_to(@headspace()) }
+
+// Frees this much of the dissolved gas, unless that or the room for it runs out first.
+fn Contents.free_up_to(edit self, wanted: Size) {
   room = max(@drink.top_pressure * @headspace() / 1000 - @free, 0)
-  freed = min(effort * @drink.liveliness, min(@dissolved, room))
+  freed = min(wanted, min(@dissolved, room))
   @dissolved -= freed
   @free += freed
 }

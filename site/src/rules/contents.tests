@@ -53,7 +53,30 @@ test "a bottle that has sighed out its gas can't be shaken back to life" {
   expect contents.reachable_pressure() == 0
 }
 
-type Handling = shake(Effort) | vent(Phase)
+test "a mint takes any fresh bottle to 1.3 bar, with gas that was dissolved" (drink: Drink) {
+  var contents = Contents.fresh(drink)
+  contents.add_mint()
+  expect (contents.pressure(), contents.dissolved) == (1300, drink.gas - 130_000)
+  expect contents.is_full()
+}
+
+test "a mint frees only the fizz that's left, if that's less than a bar" {
+  (dissolved, pressure) = each((0, 500), (50_000, 750), (199_999, 1499), (200_000, 1500))
+  var contents = Contents { drink: :limeade, liquid: 300_000, dissolved, free: 100_000 }
+  contents.add_mint()
+  expect (contents.pressure(), contents.dissolved) == (pressure, 0)
+}
+
+test "a mint stops where waggling does, though that's a millibar short of the limit" {
+  var minted = shaken(:cherryade)
+  _ = minted.vent(:liquid)
+  var waggled = copy minted
+  minted.add_mint()
+  for _ in 0..10 { waggled.shake(100) }
+  expect minted == waggled and minted.pressure() == 4399
+}
+
+type Handling = shake(Effort) | vent(Phase) | add_mint
 
 test "whatever is done to the bottle, each unit is either inside or has come out" (
   drink: Drink,
@@ -65,6 +88,7 @@ test "whatever is done to the bottle, each unit is either inside or has come out
       match handling {
         :shake(effort) => contents.shake(effort)
         :vent(phase) => lost += contents.vent(phase).total()
+        :add_mint => contents.add_mint()
       }
     }
 

@@ -43,6 +43,7 @@ pub type Flight {
   pub readonly home: Int = 0,
   pub readonly ticks: Int = 0,
   pub readonly spills: Int = 0,
+  pub readonly has_mint: Bool = true,
   pub readonly stay: Stay? = none,
   // This counts a rest anywhere, and any way up.
   resting_ticks: Int = 0,
@@ -62,14 +63,13 @@ pub type Flight {
   claim has_lain_still(@past, @resting_ticks)
   claim is_latest_fall(@fallen_ticks, @past)
   claim is_support_earned(@bottle.body, @past)
-  // Only a tick can touch the bottle or count a landing, whatever methods are added later.
+  // Only a tick or the mint can touch the bottle, whatever methods are added later.
+  claim every pub method except [advance, drop_mint] { identical(@bottle, old @bottle) }
+  // Only a tick can count a landing.
   claim every pub method except [advance] {
-    identical(@bottle, old @bottle)
-      and @visited == old @visited
-      and @home == old @home
-      and identical(@past, old @past)
+    @visited == old @visited and @home == old @home and identical(@past, old @past)
   }
-  // Nor can any of them improve the score.
+  // Nor can any other method improve the score.
   claim every pub method except [advance] {
     @route == old @route and @ticks == old @ticks and @spills >= old @spills
   }
@@ -391,6 +391,13 @@ fn Flight.land(edit self, index: Int) -> Event {
   @visited.push(index)
   if @visited.size == @route.coasters().size { @stage = :finished }
   :landed
+}
+
+// Only a bottle that's being flown takes the mint. It's then used, however little it did.
+pub fn Flight.drop_mint(edit self) {
+  if @stage != :flying or not @has_mint { return }
+  @has_mint = false
+  @bottle.contents.add_mint()
 }
 
 // Abandons this bottle, which counts as a spill. A new one follows, on the last coaster.

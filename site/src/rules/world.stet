@@ -17,10 +17,13 @@ pub type World {
 }
   // The world keeps every stain of the flight, since a canvas can be wiped at any time.
   claim liquid_in(@stains) == @spray.stuck
-  // The page has only these methods, and only a tick can touch the bottle or count a landing.
-  claim every pub method except [advance] {
+  // The page has only these methods, and only a tick or the mint can touch the bottle.
+  claim every pub method except [advance, drop_mint] {
     identical(@flight.bottle, old @flight.bottle)
-      and @flight.visited == old @flight.visited
+  }
+  // Only a tick can count a landing or make a mess.
+  claim every pub method except [advance] {
+    @flight.visited == old @flight.visited
       and identical(@spray, old @spray)
       and identical(@stains, old @stains)
   }
@@ -73,6 +76,8 @@ pub fn World.advance(edit self, controls: Controls) -> Report {
   if report.jet.free > 0 { @last_sigh = @age }
   report
 }
+
+pub fn World.drop_mint(edit self) { @flight.drop_mint() }
 
 pub fn World.give_up(edit self) {
   claim @flight.spills == old @flight.spills + if old @flight.stage == :flying { 1 } else { 0 }
