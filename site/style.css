@@ -8,6 +8,7 @@
   --pale: #c9c6de;
   --lemon: #ffd21f;
   --coral: #f08a76;
+  --mint: #a8f0d4;
   --radius: 0.8rem;
   --font-sans: ui-rounded, "Trebuchet MS", "DejaVu Sans", sans-serif;
   --font-heading: var(--font-sans);

@@ -19,6 +19,9 @@ fn press_key(event: KeyEvent) {
   if game.screen != :playing { return }
   input.press_key(event)
   commands.press_key(event)
+
+  // Colemak has R where S would be. This comes last so that a new bottle doesn't cost the mint.
+  commands.press_mint_key(event)
 }
 
 view Page() {

@@ -7,9 +7,9 @@ test "a flight begins with a full bottle, and the clock waits for the first key"
   tab = open_game()
   wait(1s)
   expect tab.texts(css(".dashboard dt"))
-    == ["Pressure", "Lemonade", "Fizz left", "Coasters", "Spills", "Time"]
+    == ["Pressure", "Lemonade", "Fizz left", "Coasters", "Spills", "Time", "Mint"]
   expect tab.texts(css(".dashboard dd:not(.track)"))
-    == ["0.3 bar", "400 ml", "100%", "0 of 3", "0", "0:00.0"]
+    == ["0.3 bar", "400 ml", "100%", "0 of 3", "0", "0:00.0", "Ready"]
   hold(tab, "left", 2050ms)
   expect reading(tab, "Time") == "0:02.0"
 }

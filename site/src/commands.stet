@@ -2,6 +2,7 @@
 import widgets/shortcuts { Command }
 import ./audio
 import ./game
+import ./rules/keys { is_mint_key }
 
 pub type Action = pause | give_up | toggle_sound
 
@@ -21,4 +22,11 @@ pub fn press_key(event: KeyEvent) {
     :give_up => game.give_up()
     :toggle_sound => audio.toggle()
   }
+}
+
+// This goes by the key's place and works with Shift, as the flying keys do, so it's not a shortcut.
+pub fn press_mint_key(event: KeyEvent) {
+  if not is_mint_key(event.code) or event.ctrl or event.meta or event.alt { return }
+  event.prevent_default()
+  if not event.repeat { game.drop_mint() }
 }

@@ -117,6 +117,10 @@ pub fn give_up() {
   resume()
 }
 
+pub fn drop_mint() {
+  if @screen == :playing { @world.drop_mint() }
+}
+
 // Nobody is flying once another window has the keyboard, and a key that's let go there is never
 // reported.
 task pause_on_blur {

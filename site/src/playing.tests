@@ -3,6 +3,7 @@ import test_tabs { BrowserTab, css, open_blank_tab, open_tab, wait }
 import ./art/colors { color_of }
 import ./rules/bottle { Controls }
 import ./rules/drinks { Drink }
+import ./rules/flight { Flight }
 import ./rules/pilot { Pilot, reaction_ticks }
 import ./rules/world { World }
 
@@ -89,6 +90,11 @@ pub fn reading(tab: BrowserTab, name: Str) -> Text {
   tab.texts(css(".dashboard dd:not(.track)"))[position]
 }
 
+// The pressure, the fizz that's left and the mint.
+pub fn mint_readings(tab: BrowserTab) -> List<Text> {
+  ["Pressure", "Fizz left", "Mint"].map(name => reading(tab, name))
+}
+
 // Whether it's paused, whether the sound is on, and the spills.
 pub fn choices(tab: BrowserTab) -> (Int, Text?, Text) {
   (tab.count(css("dialog")), tab.attribute("Sound", "aria-pressed"), reading(tab, "Spills"))
@@ -144,8 +150,13 @@ pub fn change_keys(tab: BrowserTab, from: Controls, to: Controls) {
 // Flies the page by its keys, as the autopilot flies a world of its own, and returns that world.
 // The two have to start out the same.
 pub fn fly_to_the_end(tab: BrowserTab, take world: World) -> World {
+  fly_until(tab, world, flight => flight.stage == :finished)
+}
+
+// The same, up to the first frame that ends with `is_done`. Then it lets go of the keys.
+pub fn fly_until(tab: BrowserTab, take world: World, is_done: fn(Flight) -> Bool) -> World {
   var pilot = Pilot(), held = Controls {}, frames = 0
-  while world.flight.stage != :finished {
+  while not is_done(world.flight) {
     controls = pilot.steer(world.flight)
     if controls != held {
       wait(50ms * replace(edit frames, 0))
@@ -158,5 +169,6 @@ pub fn fly_to_the_end(tab: BrowserTab, take world: World) -> World {
   }
 
   wait(50ms * frames)
+  change_keys(tab, held, Controls {})
   world
 }

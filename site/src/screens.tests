@@ -11,7 +11,7 @@ test "the chosen route is the one that's flown, from a fresh start and not the a
   tab.click("Fly!")
   wait(200ms)
   expect tab.texts(css(".dashboard dd:not(.track)"))
-    == ["0.3 bar", "400 ml", "100%", "0 of 5", "0", "0:00.0"]
+    == ["0.3 bar", "400 ml", "100%", "0 of 5", "0", "0:00.0", "Ready"]
 }
 
 test "Space starts the game from the menu, without lifting the cap" {

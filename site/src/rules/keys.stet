@@ -11,6 +11,9 @@ pub table control_for(code: Str) -> Control? {
   else                           => none
 }
 
+// The mint isn't a control, since it's dropped by a press and holding it means nothing.
+pub fn is_mint_key(code: Str) -> Bool { code is "ArrowDown" | "KeyS" }
+
 // `holder` names the key or the finger, so that letting go of one doesn't let go of another.
 data Hold { holder: Text, control: Control }
 

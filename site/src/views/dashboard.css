@@ -1,7 +1,7 @@
 .dashboard {
   display: grid;
   flex: 1;
-  grid-template-columns: repeat(3, minmax(0, 17rem)) repeat(3, 5.2rem);
+  grid-template-columns: repeat(3, minmax(0, 17rem)) repeat(3, 5.2rem) 4.6rem;
   gap: 0.4rem 1.6rem;
   align-items: center;
   justify-content: center;
@@ -13,6 +13,8 @@ dd { margin: 0; font-weight: 700; font-variant-numeric: tabular-nums; white-spac
 
 .gauge { display: grid; grid-template-columns: 1fr auto; gap: 0.25rem 0; align-items: baseline }
 .figure dd { font-size: 1.3rem; line-height: 1.2 }
+.mint dd { color: var(--mint) }
+.mint.used dd { color: var(--pale); font-weight: 400 }
 
 .track { position: relative; grid-column: 1 / -1; height: 0.9rem; border-radius: 1rem; background: #494662 }
 .level { display: block; height: 100%; border-radius: inherit; background: var(--drink) }
@@ -21,11 +23,13 @@ dd { margin: 0; font-weight: 700; font-variant-numeric: tabular-nums; white-spac
 .gauge:nth-child(3) .level { background: radial-gradient(circle, #fff 25%, #0000 32%) 0 0 / 0.6rem 0.45rem, #8fb9d9 }
 .mark { position: absolute; inset-block: -0.2rem; width: 3px; border-radius: 2px; background: #fff }
 
-@media (width < 60rem) {
-  .dashboard { grid-template-columns: repeat(3, minmax(0, 1fr)); gap: 0.4rem 0.7rem; font-size: 0.75rem }
+/* The three gauges lie over the four figures. */
+@media (width < 66rem) {
+  .dashboard { grid-template-columns: repeat(12, minmax(0, 1fr)); gap: 0.4rem 0.7rem; font-size: 0.75rem }
+  .gauge { grid-column: span 4 }
   dt { font-size: 0.7rem }
   .track { height: 0.6rem }
-  .figure { display: flex; gap: 0.35rem; align-items: baseline }
+  .figure { display: flex; grid-column: span 3; gap: 0.35rem; align-items: baseline }
   .figure dd { font-size: 0.85rem }
 }
 
