@@ -1,14 +1,14 @@
 import test_tabs { BoundingBox, BrowserTab, css, open_blank_tab, role, wait }
-import ./playing { fly_to_the_end, hold, reading, topple }
+import ./playing { fly_to_the_end, hold, mint_readings, reading, topple }
 import ./rules/bottle { Controls }
 import ./rules/world { World }
 
 with test_tabs
 
-fn open_on_phone() -> BrowserTab {
+fn open_on_phone(width: Int = 360, height: Int = 720) -> BrowserTab {
   tab = open_blank_tab()
   tab.add_touch_screen()
-  tab.resize(360, 720)
+  tab.resize(width, height)
   tab.visit("/")
   tab.set_frame_rate(20)
   expect not tab.overflows_horizontally(css("html"))
@@ -60,6 +60,73 @@ test "a stuck player with no R key is sent to the pause for a new bottle" {
   tab.tap("New bottle")
   wait(2s)
   expect reading(tab, "Spills") == "1" and not tab.has_text(css(".coach"), "Stuck?")
+}
+
+test "the four buttons and the whole dashboard are in sight, and none overlaps another" {
+  set_time_limit(120s)
+  (width, height) = each((390, 800), (800, 390), (320, 568), (667, 375), (1024, 768))
+  tab = open_on_phone(width, height)
+  expect tab.texts(css(".thumbs button")) == ["←", "→", "Mint", "Cap"]
+  boxes = tab.bounding_boxes(css(".thumbs button, .tools button, .dashboard > div"))
+  expect boxes.size == 13
+  for i, box in boxes {
+    expect box.x >= 0.0 and box.x + box.width <= F64(width)
+    expect box.y >= 0.0 and box.y + box.height <= F64(height)
+    expect not boxes[..i].any(other => other.overlaps(box))
+  }
+
+  expect not tab.overflows_horizontally(css(".thumbs button, .dashboard > div"))
+  expect tab.bounding_boxes(css(".thumbs button")).all(box => box.width >= 44.0)
+}
+
+// Starts the clock, and waits for the refill.
+fn dribble(tab: BrowserTab) {
+  tab.finger_down("Lift the cap", 20.0, 20.0)
+  wait(50ms)
+  tab.finger_up()
+  wait(1s)
+}
+
+test "Mint waits for the first flying button, and then raises the pressure by a bar, once" {
+  set_time_limit(120s)
+  (width, height) = each((390, 800), (800, 390))
+  tab = open_on_phone(width, height)
+  tab.tap("Mint")
+  wait(500ms)
+  expect mint_readings(tab) == ["0.3 bar", "100%", "Ready"] and reading(tab, "Time") == "0:00.0"
+  dribble(tab)
+  expect mint_readings(tab) == ["0.3 bar", "100%", "Ready"]
+  for _ in 0..3 {
+    tab.tap("Mint")
+    wait(200ms)
+    expect mint_readings(tab) == ["1.3 bar", "94%", "Used"] and reading(tab, "Lemonade") == "400 ml"
+  }
+}
+
+test "Mint works while another finger holds Cap" {
+  set_time_limit(120s)
+  (width, height) = each((390, 800), (800, 390))
+  tab = open_on_phone(width, height)
+  tab.finger_down("Lift the cap", 20.0, 20.0)
+  wait(50ms)
+  tab.finger_down("Mint", 20.0, 20.0, finger: 2)
+  expect [reading(tab, "Pressure"), reading(tab, "Mint")] == ["1.2 bar", "Used"]
+  tab.finger_up(finger: 2)
+  expect tab.texts(css(".held")) == ["Cap"]
+}
+
+test "a finger that's on Mint before the new bottle comes doesn't drop it, even as it lifts" {
+  set_time_limit(120s)
+  tab = open_on_phone()
+  dribble(tab)
+  tab.tap("Pause")
+  tab.tap("New bottle")
+  tab.finger_down("Mint", 20.0, 20.0)
+  wait(2500ms)
+  tab.finger_up()
+  expect mint_readings(tab) == ["0.3 bar", "100%", "Ready"]
+  tab.tap("Mint")
+  expect mint_readings(tab) == ["1.3 bar", "94%", "Used"]
 }
 
 // Taps the middle of a box, whatever is there now.

@@ -1,8 +1,12 @@
 .thumbs { display: flex; gap: 0.6rem; padding: 0 0.8rem 1rem; pointer-events: none }
 
+/* On a narrow phone they all shrink, to stay in one row. */
 button {
+  flex: 0 1 auto;
   width: 5.4rem;
+  min-width: 0;
   height: 5rem;
+  padding: 0;
   border: 3px solid var(--ink);
   border-radius: 1.4rem;
   background: var(--paper);
@@ -15,7 +19,9 @@ button {
   -webkit-user-select: none;
 }
 
-.cap { width: 7rem; margin-left: auto; background: var(--lemon) }
+.mint { width: 4.4rem; margin-left: auto; background: var(--mint); font-size: 1.05rem }
+.mint.used { opacity: 0.4 }
+.cap { width: 7rem; background: var(--lemon) }
 button.held { background: var(--coral) }
 
 /* A phone on its side has no height to spare, so the buttons lie over the kitchen. */

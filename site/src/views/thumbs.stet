@@ -1,4 +1,5 @@
-// The three keys, as buttons for a touch screen.
+// The three flying keys and the mint, as buttons for a touch screen.
+import ../game
 import ../input
 import ../rules/keys { Control }
 
@@ -6,6 +7,7 @@ pub view ThumbPad() {
   <div class="thumbs">
     <ThumbButton control={:left} name="Tilt left" face="←"/>
     <ThumbButton control={:right} name="Tilt right" face="→"/>
+    <MintButton/>
     <ThumbButton control={:cap} name="Lift the cap" face="Cap"/>
   </div>
 }
@@ -23,5 +25,17 @@ view ThumbButton(control: Control, name: Str, face: Str) {
     on.contextmenu={event.prevent_default()}
   >
     {face}
+  </button>
+}
+
+// A click would come late, and not at all while another finger is down.
+view MintButton() {
+  <button
+    class="mint"
+    class.used={not game.world.flight.has_mint}
+    on.pointerdown={game.drop_mint()}
+    on.contextmenu={event.prevent_default()}
+  >
+    "Mint"
   </button>
 }
