@@ -97,6 +97,10 @@ main.with-panel { flex-direction: row-reverse }
   .coach { font-size: 0.85rem }
 }
 
+@media (height < 30rem) {
+  .pause { gap: 0.7rem; width: 34rem; padding-block: 1rem }
+}
+
 @media (width < 45rem), (height < 50rem) {
   .panel { gap: 0.7rem }
   .panel hgroup p { font-size: 0.85rem }

@@ -1,5 +1,5 @@
-import test_tabs { BrowserTab, wait }
-import ./playing { fly_until, hold, mint_readings, open_game, reading }
+import test_tabs { BrowserTab, css, wait }
+import ./playing { fly_until, hold, mint_readings, open_game, open_menu, reading }
 import ./rules/world { World }
 
 with test_tabs
@@ -109,4 +109,13 @@ test "the browser's own shortcuts don't spend the mint" {
   tab = started()
   for keys in ["ctrl+s", "meta+s", "alt+s", "alt+down"] { tab.press(keys) }
   expect mint_readings(tab) == unminted
+}
+
+test "the menu and the pause give the mint's keys" {
+  tab = open_menu()
+  expect tab.texts(css(".how kbd")) == ["←", "→", "Space", "↓", "S"]
+  expect tab.texts(css(".how p"))[2] == "Drop the mint for 1 bar, once."
+  tab.click("Fly!")
+  tab.click("Pause")
+  expect tab.texts(css("dialog .how kbd")) == ["←", "→", "Space", "↓", "S"]
 }

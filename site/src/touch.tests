@@ -79,6 +79,18 @@ test "the four buttons and the whole dashboard are in sight, and none overlaps a
   expect tab.bounding_boxes(css(".thumbs button")).all(box => box.width >= 44.0)
 }
 
+test "the pause and the menu name the Mint button, and the pause's own buttons stay in sight" {
+  set_time_limit(120s)
+  (width, height) = each((390, 800), (800, 390), (667, 375))
+  tab = open_on_phone(width, height)
+  tab.tap("Pause")
+  expect tab.texts(css("dialog .how kbd")) == ["←", "→", "Cap", "Mint"]
+  (dialog, last) = (tab.bounding_box(css("dialog")), tab.bounding_box("Menu"))
+  expect last.y + last.height < dialog.y + dialog.height <= F64(height)
+  tab.tap("Menu")
+  expect tab.texts(css(".panel .how kbd")) == ["←", "→", "Cap", "Mint"]
+}
+
 // Starts the clock, and waits for the refill.
 fn dribble(tab: BrowserTab) {
   tab.finger_down("Lift the cap", 20.0, 20.0)

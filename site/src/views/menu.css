@@ -66,6 +66,7 @@ h1 small { display: block; color: var(--ink); font-size: 0.45em; line-height: 1.
 }
 
 @media (width < 45rem), (height < 50rem) {
+  .how { gap: 0.3rem }
   .route { padding-block: 0.35rem }
   .route[aria-pressed="false"] small:not(.best) { display: none }
 }

@@ -88,6 +88,12 @@ pub view HowToFly() {
       <p><b>"Lift the cap."</b>" It spends both pressure and drink."</p>
     </li>
     <li>
+      <span>
+        if input.is_touch_screen { <kbd>"Mint"</kbd> } else { <kbd>"↓"</kbd><kbd>"S"</kbd> }
+      </span>
+      <p><b>"Drop the mint"</b>" for 1 bar, once."</p>
+    </li>
+    <li>
       <span><i class="coaster"></i></span>
       <p><b>"Rest upright"</b>" on a coaster to land and refill."</p>
     </li>
