@@ -7,12 +7,16 @@ import ./editing
 import ./game
 import ./input
 import ./rules/coach
+import ./rules/world { World }
 import ./views/dashboard { Dashboard }
 import ./views/editor { Editor }
 import ./views/menu { Menu }
 import ./views/pause { Pause }
 import ./views/results { Results }
 import ./views/thumbs { ThumbPad }
+
+// There's no way to the mint that skips the test for a pause or the menu.
+claim never uses World.drop_mint except [game.drop_mint]
 
 fn press_key(event: KeyEvent) {
   if game.screen == :editor { editing.steer(event) }

@@ -118,6 +118,9 @@ pub fn give_up() {
 }
 
 pub fn drop_mint() {
+  // A paused flight keeps its mint, and so does the autopilot's.
+  claim if old @screen != :playing { World.drop_mint never called }
+
   if @screen == :playing { @world.drop_mint() }
 }
 
@@ -131,6 +134,9 @@ task pause_on_blur {
 }
 
 pub fn run(canvas: HTMLCanvasElement) {
+  // No frame drops the mint, so the autopilot can't, and a press is never saved up for later.
+  claim never uses World.drop_mint
+
   // A reset of the graphics driver leaves a canvas blank.
   @picture.on_contextrestored(_ => @painted_stains = none)
 

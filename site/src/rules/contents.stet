@@ -103,8 +103,23 @@ pub fn Contents.shake(edit self, effort: Effort) {
   @free_up_to(effort * @drink.liveliness)
 }
 
+// The pressure rises by exactly one bar, unless the gas runs out or one more unit would pass the
+// drink's limit. All of that gas was dissolved, and no drink is used.
+pub spec fn obeys_the_mint(was: Contents, now: Contents) -> Bool {
+  is_at_the_limit = (now.free + 1) * 1000 > now.drink.top_pressure * (500_000 - now.liquid)
+  now.drink == was.drink
+    and now.liquid == was.liquid
+    and now.free - was.free == was.dissolved - now.dissolved
+    and was.pressure() <= now.pressure() <= was.pressure() + 1000
+    and (now.pressure() == was.pressure() + 1000 or now.dissolved == 0 or is_at_the_limit)
+}
+
 // A mint frees one unit of gas for each unit of room, which is one bar.
-pub fn Contents.add_mint(edit self) { @free_up_to(@headspace()) }
+pub fn Contents.add_mint(edit self) {
+  claim obeys_the_mint(old self, self)
+
+  @free_up_to(@headspace())
+}
 
 // Frees this much of the dissolved gas, unless that or the room for it runs out first.
 fn Contents.free_up_to(edit self, wanted: Size) {

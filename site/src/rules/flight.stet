@@ -1,7 +1,7 @@
 // One attempt at a route: its landings, its refills and its spills.
 import ./body { Body, standing_height }
 import ./bottle { Bottle, Controls, keeps_every_unit, obeys_the_nozzle }
-import ./contents { Contents, Jet }
+import ./contents { Contents, Jet, obeys_the_mint }
 import ./layout { are_spaced }
 import ./routes { Coaster, Route, coaster_radius }
 import ./spots { is_open, spot_at }
@@ -73,11 +73,13 @@ pub type Flight {
   claim every pub method except [advance] {
     @route == old @route and @ticks == old @ticks and @spills >= old @spills
   }
+  // Nothing else uses the mint, and nothing brings it back.
+  claim every pub method except [drop_mint] { @has_mint == old @has_mint }
 
 pub fn Flight.new(route: Route) -> Flight {
   require route.can_be_flown()
   claim result.route == route and result.stage == :ready and result.visited == [0]
-  claim result.ticks == 0 and result.spills == 0
+  claim result.ticks == 0 and result.spills == 0 and result.has_mint
   claim result.bottle.contents == Contents.fresh(route.coasters()[0].drink)
 
   Flight { route, bottle: filled_at(route.coasters()[0]) }
@@ -395,6 +397,21 @@ fn Flight.land(edit self, index: Int) -> Event {
 
 // Only a bottle that's being flown takes the mint. It's then used, however little it did.
 pub fn Flight.drop_mint(edit self) {
+  // It changes the bottle's contents and nothing else, and a second one changes nothing.
+  claim if old @stage == :flying and old @has_mint {
+    obeys_the_mint(old @bottle.contents, @bottle.contents) and identical(self, Flight {
+      ..old self,
+      bottle: Bottle { ..old @bottle, contents: @bottle.contents },
+      has_mint: false,
+    })
+  } else {
+    identical(self, old self)
+  }
+
+  // It never makes anything, and never leaves the player with less to fly on.
+  claim @bottle.contents.total() == old @bottle.contents.total()
+  claim @bottle.contents.reachable_pressure() == old @bottle.contents.reachable_pressure()
+
   if @stage != :flying or not @has_mint { return }
   @has_mint = false
   @bottle.contents.add_mint()

@@ -27,6 +27,8 @@ pub type World {
       and identical(@spray, old @spray)
       and identical(@stains, old @stains)
   }
+  // Nothing else uses the mint, and nothing brings it back.
+  claim every pub method except [drop_mint] { @flight.has_mint == old @flight.has_mint }
 
 pub fn World.new(route: Route) -> World {
   require route.can_be_flown()
@@ -77,7 +79,18 @@ pub fn World.advance(edit self, controls: Controls) -> Report {
   report
 }
 
-pub fn World.drop_mint(edit self) { @flight.drop_mint() }
+spec fn with_mint_dropped(flight: Flight) -> Flight {
+  var next = flight
+  next.drop_mint()
+  next
+}
+
+pub fn World.drop_mint(edit self) {
+  // This is just the flight's mint, so all that's claimed of that holds here.
+  claim identical(self, World { ..old self, flight: with_mint_dropped(old @flight) })
+
+  @flight.drop_mint()
+}
 
 pub fn World.give_up(edit self) {
   claim @flight.spills == old @flight.spills + if old @flight.stage == :flying { 1 } else { 0 }

@@ -32,7 +32,10 @@ pub view Dashboard(flight: Flight) {
     <div class="figure"><dt>"Spills"</dt><dd>"{flight.spills}"</dd></div>
     <div class="figure"><dt>"Time"</dt><dd>{readouts.clock(flight.ticks)}</dd></div>
     <div class="figure mint" class.used={not flight.has_mint}>
-      <dt>"Mint"</dt><dd>{if flight.has_mint { "Ready" } else { "Used" }}</dd>
+      <dt>"Mint"</dt>
+      <dd>
+        {if flight.has_mint { "Ready" } else { "Used" }}
+      </dd>
     </div>
   </dl>
 }
