@@ -63,14 +63,16 @@ Edit, in the menu, lays out My route, and is disabled while Shared route is chos
 
 Liquid, dissolved gas and free gas are counted in whole units, so that rounding can't make or lose any.
 
-The game moves in ticks, 120 to a second. The page can change a flight only by moving it on by a tick, by giving up the bottle or by starting again.
+The game moves in ticks, 120 to a second. The page can change a flight only by moving it on by a tick, by dropping the mint, by giving up the bottle or by starting again.
 
 **Proved,** on every route, for every tick and whatever the keys:
 
 - **What lies against the nozzle is what comes out.** With the cap lifted and any pressure, something comes out. It's only drink, with the gas that's dissolved in it, if drink is at the nozzle, and only gas if gas is. With the cap shut, nothing does. Working out which one lies there is only tested.
 - **What comes out sets the thrust.** A jet of drink has the full speed for its pressure, and the full thrust too except for the last drops, and gas has at most a tenth of that. There's no thrust without spending something, and letting something out never raises the pressure. Turning thrust into motion is only tested.
-- **Shaking only frees gas that was still dissolved,** unit for unit, at the drink's own rate, until the gas or the room runs out. Nothing else frees any, and the pressure is never past the drink's limit. How hard the keys shake the drink is only tested.
+- **Shaking only frees gas that was still dissolved,** unit for unit, at the drink's own rate, until the gas or the room runs out. Nothing else frees any but the mint, and the pressure is never past the drink's limit. How hard the keys shake the drink is only tested.
 - **The total never grows between refills,** and nothing vanishes. Drink and gas are each still in the bottle or came out of the nozzle, unless the bottle burst and lost everything. A refill is a full bottle of the coaster's drink, and comes only from resting on that coaster, or as the new bottle after a spill.
+- **A flight uses one mint at most, and only when it's dropped.** A new flight has one, and no tick, refill or new bottle uses it or brings it back. Dropping it while a bottle is being flown always uses it, and at any other time changes nothing. It can't be dropped in a pause, or by the loop that runs the autopilot. Which keys and touches drop it is only tested.
+- **The mint raises the pressure by exactly 1 bar,** or by less if the dissolved gas runs out or one more unit would pass the drink's limit. It frees that gas unit for unit, and changes nothing else in the flight or the kitchen.
 - **A landing counts only when the bottle rests upright,** for 48 ticks in a row with the cap shut: on that coaster, supported, all but still, and within 5.7 degrees of vertical. Such a rest always does count, unless the bottle bursts or has been spilled. On a coaster that's been visited it's a refill, unless the bottle is still full from there.
 - **Only something underneath supports the bottle,** and for at most eight ticks after it was touched, so a wall or a ceiling is never landed on. A new bottle starts out supported. Where the bottle's parts are, and that the top of a solid does support it, are only tested.
 - No coaster counts twice, and a flight is finished exactly when it has been to them all.
@@ -101,6 +103,8 @@ These are about calls that return. Most sums and indexes are proved to fit, and 
 - The hardest bump decides a burst, whatever else the bottle is touching, and an upright skid can land.
 - What's solid agrees with what's drawn. The tests read each piece of clutter's outline from the canvas and compare it with the solids both ways, and look for a drawn edge all round the furniture and the room.
 - Every built-in route can be finished under par with no spills, by an autopilot that has only the three keys. It also flies behind the menu.
+- A flight with no mint dropped goes as it did before there was one: the autopilot finishes each built-in route on the same tick. A flight that used the mint earns its lemons and its record.
+- The mint's keys and its button: with other keys or a finger held, and held themselves through a pause or a spill. The four touch buttons and the dashboard fit five sizes of screen, from 320 by 568 to 1024 by 768, without overlapping.
 - The page: its keys and their repeats, in flight and in a pause, its gauges, advice, pausing, touch buttons and records, some pixels of the kitchen, and one whole route that's flown by key presses, with a spill and without.
 - A bottle can start, be waggled and be refilled at every allowed place, with both drafts on. Breakfast's keys finish a layout of its coasters on the same tick, and a layout's steam and breeze push as Teatime's and Midnight snack's do.
 - The editor: by clicks, taps and keys alone, its marks, two tabs editing one layout, and a full storage. A kept route that's damaged starts over.
@@ -109,7 +113,7 @@ These are about calls that return. Most sums and indexes are proved to fit, and 
 - The saved picture shows the kitchen and its stains. The test reads some pixels from the file. The caption's words are tested before they're drawn.
 - The kitchen and its stains come back after the browser's graphics are reset.
 
-**Neither:** how it sounds, which nobody has listened to, and how hard it is for a person. The pace was tuned by giving the autopilot slow reactions. Nothing shows that every layout can be finished, or under its par. No test has a browser refuse to copy, tells one sound from another, or reads the colors of the dashboard's bars.
+**Neither:** how it sounds, which nobody has listened to, and how hard it is for a person. The pace was tuned by giving the autopilot slow reactions. Nothing shows that every layout can be finished, or under its par. No test has a browser refuse to copy, uses another keyboard layout, tells one sound from another, or reads the colors of the dashboard's bars.
 
 ## Where things are
 
@@ -120,4 +124,4 @@ These are about calls that return. Most sums and indexes are proved to fit, and 
 - site/src/png_reader.tests decodes the saved picture for its test.
 - test/graphics_reset.py and test/sound.py each drive a Chromium of their own, since a page test can't reset the graphics or hear.
 
-The page uses Stet's look, icons, dialog and shortcuts. It leaves out toasts, since the advice is one line that follows the flight and not a pile of notices. What the editor and Copy link say stays beside their controls, where it can't cover the kitchen. It leaves out zoomable too, since editing shows the whole kitchen, and its clicks and arrow keys are needed for placing. The three flying keys don't go through shortcuts, which reports a press but not a release.
+The page uses Stet's look, icons, dialog and shortcuts. It leaves out toasts, since the advice is one line that follows the flight and not a pile of notices. What the editor and Copy link say stays beside their controls, where it can't cover the kitchen. It leaves out zoomable too, since editing shows the whole kitchen, and its clicks and arrow keys are needed for placing. The three flying keys don't go through shortcuts, which reports a press but not a release. Nor do the mint's, which go by their place on the keyboard and work with Shift held, as those do.
