@@ -65,33 +65,35 @@ Liquid, dissolved gas and free gas are counted in whole units, so that rounding 
 
 The game moves in ticks, 120 to a second. The page can change a flight only by moving it on by a tick, by dropping the mint, by giving up the bottle or by starting again.
 
+The proofs are about the rules. That the page gives them the right keys and clicks, runs them at the right pace, and shows and saves their answers is only tested, unless a line below says otherwise.
+
 **Proved,** on every route, for every tick and whatever the keys:
 
-- **What lies against the nozzle is what comes out.** With the cap lifted and any pressure, something comes out. It's only drink, with the gas that's dissolved in it, if drink is at the nozzle, and only gas if gas is. With the cap shut, nothing does. Working out which one lies there is only tested.
-- **What comes out sets the thrust.** A jet of drink has the full speed for its pressure, and the full thrust too except for the last drops, and gas has at most a tenth of that. There's no thrust without spending something, and letting something out never raises the pressure. Turning thrust into motion is only tested.
-- **Shaking only frees gas that was still dissolved,** unit for unit, at the drink's own rate, until the gas or the room runs out. Nothing else frees any but the mint, and the pressure is never past the drink's limit. How hard the keys shake the drink is only tested.
+- **What lies against the nozzle is what comes out.** With the cap lifted and any pressure, something comes out. If drink is at the nozzle, it's only drink and the gas that's dissolved in it. If gas is, it's only gas. With the cap shut, nothing comes out. Working out which one lies there is only tested.
+- **What comes out sets the thrust.** A jet of drink has the full speed for its pressure. It has the full thrust too, except for the last drops. Gas has at most a tenth of that thrust. There's no thrust without spending something, and letting something out never raises the pressure. Turning thrust into motion is only tested.
+- **Shaking only frees gas that was still dissolved,** unit for unit, at the drink's own rate. It stops when that gas runs out or the pressure reaches the drink's limit, which is never passed. Only shaking and the mint free any. How hard the keys shake the drink is only tested.
 - **The total never grows between refills,** and nothing vanishes. Drink and gas are each still in the bottle or came out of the nozzle, unless the bottle burst and lost everything. A refill is a full bottle of the coaster's drink, and comes only from resting on that coaster, or as the new bottle after a spill.
-- **A flight uses one mint at most, and only when it's dropped.** A new flight has one, and no tick, refill or new bottle uses it or brings it back. Dropping it while a bottle is being flown always uses it, and at any other time changes nothing. It can't be dropped in a pause, or by the loop that runs the autopilot. Which keys and touches drop it is only tested.
-- **The mint raises the pressure by exactly 1 bar,** or by less if the dissolved gas runs out or one more unit would pass the drink's limit. It frees that gas unit for unit, and changes nothing else in the flight or the kitchen.
-- **A landing counts only when the bottle rests upright,** for 48 ticks in a row with the cap shut: on that coaster, supported, all but still, and within 5.7 degrees of vertical. Such a rest always does count, unless the bottle bursts or has been spilled. On a coaster that's been visited it's a refill, unless the bottle is still full from there.
-- **Only something underneath supports the bottle,** and for at most eight ticks after it was touched, so a wall or a ceiling is never landed on. A new bottle starts out supported. Where the bottle's parts are, and that the top of a solid does support it, are only tested.
+- **A flight uses one mint at most, and only when it's dropped.** A new flight has one, and no tick, refill or new bottle uses it or brings it back. Dropping it while a bottle is being flown always uses it, and at any other time changes nothing. The page can't drop it in a pause, and the autopilot never does.
+- **The mint raises the pressure by exactly 1 bar, if there's the fizz and the room for that.** Otherwise it stops where the dissolved gas runs out or at the drink's limit, so it may add nothing. It only frees dissolved gas, and changes nothing else in the flight or the kitchen.
+- **A landing counts only when the bottle rests upright,** for 0.4 seconds on end with the cap shut. It has to be supported, all but still and within 5.7 degrees of vertical, with its middle over the coaster. Such a rest always does count, unless the bottle bursts or has been spilled. On a coaster that's been visited it's a refill, unless the bottle is still full from there.
+- **Only something underneath supports the bottle,** so a wall or a ceiling is never landed on. Support lasts at most eight ticks after the last touch, and a new bottle starts out with it. Where the bottle's parts are, and that the top of a solid does support it, are only tested.
 - No coaster counts twice, and a flight is finished exactly when it has been to them all.
-- A bottle bursts exactly when a bump in play is too hard, and is given up for flat only when it's spent and has lain still for 2.5 seconds. Each counts as one spill. Measuring the bump, and judging what's spent, are only tested.
-- A bottle that has lain fallen for 360 ticks is offered a new one, until it's up or spilled, except for 150 ticks after a sigh. No other bottle is called stuck. Fallen means leaning more than 28.6 degrees, and only the first of those ticks needs support. The rest of the wording, and noting the time of a sigh, are only tested.
+- A bottle that's being flown bursts exactly when a bump is too hard. It's given up as flat only when it has nothing left to fly on and has lain still for 2.5 seconds. Each counts as one spill. Measuring the bump, and judging what's left to fly on, are only tested.
+- Once a bottle has lain fallen for 3 seconds, the advice offers a new one, until it's up or spilled. The offer can give way only for 1.25 seconds after a sigh, which is when gas comes out in place of drink. No other bottle is called stuck. Fallen means leaning more than 28.6 degrees, and the count starts when it first lies like that on something. The rest of the wording, and noting the time of a sigh, are only tested.
 - All the drink that's sprayed or burst out is in the air or has become a stain, and the flight keeps every stain. That each drop comes down, where it does and which drink it shows are only tested.
 
 **Also proved:**
 
-- **On every route, each coaster is at an allowed place and has a drink of its own,** and the first is lemonade. That holds whether it's built in, laid out, kept or linked. The list of tops, and the kitchen's measurements, are only tested. That a flight has a second coaster is checked as it starts.
-- A coaster goes to the nearest allowed place within 200 units, with ties settled as above, and if there's none, nothing changes. Placing or removing one leaves the other coasters and the switches alone, and the lemonade can't be removed. Turning a click or the keys into an aim, and keeping the change, are only tested.
-- **A link's code opens exactly the layout that it was written from,** and no code opens a route that breaks the rules or has one coaster. Putting the code in an address and taking it out again, and refusing one that's cut short, are only tested.
-- **Two routes have the same record only if they have exactly the same layout,** and then they always do. A built-in route shares with none. There's a code to share just when the layout has a record. That the menu and the results ask about the right route is only tested.
-- No two drinks have the same amount of gas, liveliness or top pressure.
+- **On every route, each coaster is at an allowed place and has a drink of its own,** and the first is lemonade. That holds whether it's built in, laid out, kept or linked. Which surfaces can take a coaster, and the kitchen's measurements, are only tested. That a flight has a second coaster is checked as it starts.
+- A coaster goes to the nearest allowed place within 200 units, with ties settled as above, and if there's none, nothing changes. Measuring the distance to a place is only tested. Placing or removing a coaster leaves the others and the switches alone, and the lemonade can't be removed.
+- **The code in a link, which is the part after the `#`, opens exactly the layout that it was written from.** No code opens a route that breaks the rules or has only one coaster. Refusing a code that's cut short is only tested.
+- **Two routes have the same record only if they have exactly the same layout,** and then they always do. A built-in route shares its record with no other. A layout has a code to share just when it has a record.
+- No two drinks have the same amount of gas, free it at the same rate, or have the same limit to their pressure.
 - Only a finished flight has a score, with that flight's time and spills, and the lemons are given as above. Working out a layout's par is only tested, against every order of its coasters.
-- Adding a score never makes a record worse, or better than what was flown, and leaves the other records alone. Saving the records is only tested.
+- Adding a score never makes a record worse, or better than what was flown, and leaves the other records alone.
 - With the sound off, a tick of the flight starts no sound and never turns the hiss up. That nothing else sounds, and that the hiss dies away, are only tested.
 
-These are about calls that return. Most sums and indexes are proved to fit, and the rest are checked as the game runs.
+The proofs don't rule out a step that stops with an error or never ends. Most sums and indexes are proved to fit, and the rest are checked as the game runs.
 
 **Only tested:**
 
@@ -104,7 +106,7 @@ These are about calls that return. Most sums and indexes are proved to fit, and 
 - What's solid agrees with what's drawn. The tests read each piece of clutter's outline from the canvas and compare it with the solids both ways, and look for a drawn edge all round the furniture and the room.
 - Every built-in route can be finished under par with no spills, by an autopilot that has only the three keys. It also flies behind the menu.
 - A flight with no mint dropped goes as it did before there was one: the autopilot finishes each built-in route on the same tick. A flight that used the mint earns its lemons and its record.
-- The mint's keys and its button: with other keys or a finger held, and held themselves through a pause or a spill. The four touch buttons and the dashboard fit five sizes of screen, from 320 by 568 to 1024 by 768, without overlapping.
+- The mint's keys and its button: with other keys or a finger held, and held themselves through a pause or a spill. The four touch buttons and the dashboard fit without overlapping on five screens: 320 by 568, 390 by 800, 667 by 375, 800 by 390 and 1024 by 768.
 - The page: its keys and their repeats, in flight and in a pause, its gauges, advice, pausing, touch buttons and records, some pixels of the kitchen, and one whole route that's flown by key presses, with a spill and without.
 - A bottle can start, be waggled and be refilled at every allowed place, with both drafts on. Breakfast's keys finish a layout of its coasters on the same tick, and a layout's steam and breeze push as Teatime's and Midnight snack's do.
 - The editor: by clicks, taps and keys alone, its marks, two tabs editing one layout, and a full storage. A kept route that's damaged starts over.
