@@ -5,7 +5,7 @@ import ./rules/world { World }
 
 with test_tabs
 
-fn open_on_phone(width: Int = 360, height: Int = 720) -> BrowserTab {
+pub fn open_on_phone(width: Int = 360, height: Int = 720) -> BrowserTab {
   tab = open_blank_tab()
   tab.add_touch_screen()
   tab.resize(width, height)
@@ -17,7 +17,7 @@ fn open_on_phone(width: Int = 360, height: Int = 720) -> BrowserTab {
   tab
 }
 
-fn rock(tab: BrowserTab, button: Str) {
+pub fn rock(tab: BrowserTab, button: Str) {
   tab.finger_down(button, 20.0, 20.0)
   wait(150ms)
   tab.finger_up()
@@ -141,9 +141,16 @@ test "a finger that's on Mint before the new bottle comes doesn't drop it, even 
   expect mint_readings(tab) == ["1.3 bar", "94%", "Used"]
 }
 
+// Puts a finger on a point of the screen, whatever is there now.
+pub fn touch_at(tab: BrowserTab, x: F64, y: F64, finger: Int = 1) {
+  on_top = css(if tab.count(css("dialog")) == 0 { "main" } else { "dialog" })
+  corner = tab.bounding_box(on_top)
+  tab.finger_down(on_top, x - corner.x, y - corner.y, finger: finger)
+}
+
 // Taps the middle of a box, whatever is there now.
-fn stab(tab: BrowserTab, box: BoundingBox) {
-  tab.finger_down(css("main"), box.x + box.width / 2.0, box.y + box.height / 2.0)
+pub fn stab(tab: BrowserTab, box: BoundingBox) {
+  touch_at(tab, box.x + box.width / 2.0, box.y + box.height / 2.0)
   tab.finger_up()
 }
 
