@@ -36,3 +36,53 @@ test "a double tap on Carry on, where it lies over Mint, keeps the mint" {
   tab.tap("Mint")
   expect reading(tab, "Mint") == "Used"
 }
+
+// A new bottle isn't here, since there's no mint to drop until that comes.
+type Ending = carry_on | tap_outside | escape | start_again
+
+fn end_pause(tab: BrowserTab, ending: Ending) {
+  match ending {
+    :carry_on => tab.tap("Carry on")
+    :tap_outside => stab(tab, BoundingBox { x: 0.0, y: 0.0, width: 10.0, height: 10.0 })
+    :escape => tab.press("escape")
+    :start_again => tab.tap("Start again")
+  }
+
+  expect tab.count(css("dialog")) == 0
+}
+
+test "however a pause ends, a touch drops the mint only if it starts half a second later" {
+  set_time_limit(5m)
+  (width, height) = each((800, 390), (360, 720))
+  (ending, delay) = (each(Ending.all), each(50ms, 400ms, 490ms, 510ms, 600ms))
+  tab = paused_on_phone(width, height)
+
+  // The half second doesn't count from the start of the pause, or from the end of an earlier one.
+  tab.tap("Carry on")
+  tab.press("escape")
+  wait(600ms)
+  end_pause(tab, ending)
+
+  // A new flight has to have begun.
+  tab.key_down("left")
+  wait(delay)
+  tab.finger_down("Mint", 20.0, 20.0)
+  wait(1s)
+  tab.finger_up()
+  expect reading(tab, "Mint") == if delay < 500ms { "Ready" } else { "Used" }
+}
+
+test "the mint's keys and the three flying buttons work as soon as a pause ends" {
+  set_time_limit(120s)
+  tab = paused_on_phone()
+  tab.tap("Carry on")
+  wait(50ms)
+  for i, button in ["Tilt left", "Tilt right", "Lift the cap"] {
+    tab.finger_down(button, 20.0, 20.0, finger: i + 1)
+  }
+
+  tab.press(each("down", "s"))
+  expect tab.texts(css(".held")) == ["←", "→", "Cap"] and reading(tab, "Mint") == "Used"
+  wait(300ms)
+  expect reading(tab, "Lemonade") != "400 ml"
+}
