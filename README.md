@@ -43,6 +43,7 @@ Each flight has one mint, on every route, and the dashboard shows it as Ready or
 - Once dropped it's used, even if the gauge was full or the drink flat.
 - It works in the air or on the ground, any way up, and whatever other keys are held. But as with the flying keys, a press with Ctrl, Alt or ⌘ is left to the browser, so Ctrl+S doesn't spend it.
 - Before a flying key has started the clock, in a pause, while a new bottle is on its way and after the finish, a press does nothing, then or later, and the mint is kept.
+- For half a second after a pause ends, a touch that starts on Mint does nothing, then or later, so a double tap on Carry on doesn't spend it. ↓, S and the three flying buttons work at once.
 
 ## Your own route
 
@@ -106,7 +107,7 @@ The proofs don't rule out a step that stops with an error or never ends. Most su
 - What's solid agrees with what's drawn. The tests read each piece of clutter's outline from the canvas and compare it with the solids both ways, and look for a drawn edge all round the furniture and the room.
 - Every built-in route can be finished under par with no spills, by an autopilot that has only the three keys. It also flies behind the menu.
 - A flight with no mint dropped goes as it did before there was one: the autopilot finishes each built-in route on the same tick. A flight that used the mint earns its lemons and its record.
-- The mint's keys and its button: with other keys or a finger held, and held themselves through a pause or a spill. The four touch buttons and the dashboard fit without overlapping on five screens: 320 by 568, 390 by 800, 667 by 375, 800 by 390 and 1024 by 768.
+- The mint's keys and its button: with other keys or a finger held, and held themselves through a pause or a spill. The button's half second after a pause, however that ends. The four touch buttons and the dashboard fit without overlapping on five screens: 320 by 568, 390 by 800, 667 by 375, 800 by 390 and 1024 by 768.
 - The page: its keys and their repeats, in flight and in a pause, its gauges, advice, pausing, touch buttons and records, some pixels of the kitchen, and one whole route that's flown by key presses, with a spill and without.
 - A bottle can start, be waggled and be refilled at every allowed place, with both drafts on. Breakfast's keys finish a layout of its coasters on the same tick, and a layout's steam and breeze push as Teatime's and Midnight snack's do.
 - The editor: by clicks, taps and keys alone, its marks, two tabs editing one layout, and a full storage. A kept route that's damaged starts over.

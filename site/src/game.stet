@@ -22,6 +22,9 @@ import ./rules/world { World }
 // A hidden tab gets no frames, so a longer gap between two than this counts as this.
 const longest_frame_ms = 100.0
 
+// The pause can lie over Mint, so a touch this soon after it may be the rest of a double tap.
+const mint_wait_ms = 500.0
+
 // How long the autopilot admires its mess before it starts again.
 const encore_ticks = 5 * ticks_per_second
 
@@ -63,6 +66,9 @@ var painted_stains: Int? = none
 // Time that has passed but is less than a whole tick, in thousandths of a tick.
 var spare_time = 0
 
+// When the last pause ended, on the clock that stamps events.
+var pause_end_ms: F64? = none
+
 pub fn show_menu(chosen: Route) { begin(chosen, :menu) }
 
 // A link that's pasted into a tab that has the game already doesn't load the page again.
@@ -86,7 +92,7 @@ pub fn play(chosen: Route) {
 }
 
 fn begin(chosen: Route, next_screen: Screen) {
-  @screen = next_screen
+  show(next_screen)
   @choice = chosen
   if next_screen != :menu { @is_link_refused = false }
   if @is_waiting { @camera.closeness = 0.0 } else { @world = World.new(chosen) }
@@ -94,6 +100,11 @@ fn begin(chosen: Route, next_screen: Screen) {
   @painted_stains = none
   @spare_time = 0
   let_go()
+}
+
+fn show(next_screen: Screen) {
+  if @screen == :paused { @pause_end_ms = window.performance.now() }
+  @screen = next_screen
 }
 
 pub fn pause() {
@@ -107,7 +118,7 @@ fn let_go() {
 }
 
 pub fn resume() {
-  if @screen == :paused { @screen = :playing }
+  if @screen == :paused { show(:playing) }
 }
 
 // This also ends a pause.
@@ -122,6 +133,12 @@ pub fn drop_mint() {
   claim if old @screen != :playing { World.drop_mint never called }
 
   if @screen == :playing { @world.drop_mint() }
+}
+
+// This goes by when the touch began, since a busy page may hear of it much later.
+pub fn touch_mint(touch: PointerEvent) {
+  if @pause_end_ms is some(end) and touch.time_stamp < end + mint_wait_ms { return }
+  drop_mint()
 }
 
 // Nobody is flying once another window has the keyboard, and a key that's let go there is never

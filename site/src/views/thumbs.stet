@@ -33,7 +33,7 @@ view MintButton() {
   <button
     class="mint"
     class.used={not game.world.flight.has_mint}
-    on.pointerdown={game.drop_mint()}
+    on.pointerdown={game.touch_mint(event)}
     on.contextmenu={event.prevent_default()}
   >
     "Mint"
