@@ -10,7 +10,8 @@ import tempfile
 import threading
 import time
 
-KEY_CODES = {"ArrowLeft": 37, "ArrowUp": 38, "ArrowRight": 39, "Escape": 27, "m": 77, "r": 82}
+KEY_CODES = {
+    "ArrowLeft": 37, "ArrowUp": 38, "ArrowRight": 39, "Escape": 27, "Space": 32, "m": 77, "r": 82}
 
 READING = """
   window.reading = name => parseFloat([...document.querySelectorAll("dt")]
@@ -79,8 +80,8 @@ class Browser:
 
     def key(self, kind, name):
         code = f"Key{name.upper()}" if len(name) == 1 else name
-        self.call("Input.dispatchKeyEvent", self.tab, type=kind, key=name, code=code,
-                  windowsVirtualKeyCode=KEY_CODES[name])
+        self.call("Input.dispatchKeyEvent", self.tab, type=kind, code=code,
+                  key=" " if name == "Space" else name, windowsVirtualKeyCode=KEY_CODES[name])
 
     def press(self, name):
         self.key("keyDown", name)
