@@ -25,6 +25,10 @@ def skip(reason):
     sys.exit(0)
 
 
+class Refused(Exception):
+    pass
+
+
 class Browser:
     """Chromium with a GPU that's drawn in software. It takes commands on file 3, and answers on 4."""
 
@@ -50,8 +54,11 @@ class Browser:
             while (byte := self.process.stdout.read(1)) != b"\0":
                 assert byte, "Chromium has gone"
                 reply += byte
-            if json.loads(reply).get("id") == self.calls:
-                return json.loads(reply)["result"]
+            answer = json.loads(reply)
+            if answer.get("id") == self.calls:
+                if "error" in answer:
+                    raise Refused(answer["error"])
+                return answer["result"]
 
     def open(self, address):
         target = self.call("Target.createTarget", url=address)["targetId"]
@@ -77,6 +84,14 @@ class Browser:
                 return False
             meanwhile()
         return True
+
+    def comes_to(self, script):
+        """The same across a change of page, which cuts off a question that's being asked."""
+        try:
+            return self.becomes_true(script)
+        except Refused:
+            time.sleep(1)
+            return self.becomes_true(script)
 
     def key(self, kind, name):
         code = f"Key{name.upper()}" if len(name) == 1 else name
