@@ -8,7 +8,7 @@ It's a web page that draws on a 2D canvas, written in Stet. Stet's pages are exp
     stet prove          # proves the claims
     stet test           # runs the tests, which need Chromium and take a few minutes
 
-With `--scripts`, the tests also reset a browser's graphics and measure its sound, which needs Python 3.10 or later.
+With `--scripts`, the tests also reset a browser's graphics, measure its sound and go Back and Forward, which needs Python 3.10 or later.
 
 ## How to play
 
@@ -21,6 +21,8 @@ With `--scripts`, the tests also reset a browser's graphics and measure its soun
 | Esc, M | Pause, and turn the sound on or off. |
 
 R and M work in a pause too. There M leaves the game paused, and R does just what the New bottle button does, which is nothing before the first flying key or while a new bottle is on its way. Holding ↓, S, R, Esc or M down does no more than pressing it once.
+
+However you leave the page or hide it, a flight that's still there when you return is paused where you left it, with no key or finger held. If the browser loads the page afresh, you get the menu.
 
 A touch screen gets four buttons in place of the keys. The results appear where those were, so their buttons take no taps or clicks for the first second.
 
@@ -109,6 +111,7 @@ The proofs don't rule out a step that stops with an error or never ends. Most su
 - A flight with no mint dropped goes as it did before there was one: the autopilot finishes each built-in route on the same tick. A flight that used the mint earns its lemons and its record.
 - The mint's keys and its button: with other keys or a finger held, and held themselves through a pause or a spill. The button's half second after a pause, however that ends. The four touch buttons and the dashboard fit without overlapping on five screens: 320 by 568, 390 by 800, 667 by 375, 800 by 390 and 1024 by 768.
 - The page: its keys and their repeats, in flight and in a pause, its gauges, advice, pausing, touch buttons and records, some pixels of the kitchen, and one whole route that's flown by key presses, with a spill and without.
+- A flight comes back paused with nothing held, after Back and Forward, another address or another tab.
 - A bottle can start, be waggled and be refilled at every allowed place, with both drafts on. Breakfast's keys finish a layout of its coasters on the same tick, and a layout's steam and breeze push as Teatime's and Midnight snack's do.
 - The editor: by clicks, taps and keys alone, its marks, two tabs editing one layout, and a full storage. A kept route that's damaged starts over.
 - Sharing: a layout is finished and its link copied, and the link is opened and finished in another browser. Every way of cutting that link short is refused.
@@ -125,6 +128,6 @@ The proofs don't rule out a step that stops with an error or never ends. Most su
 - site/src/game.stet has the state and the frame loop, and app.stet has the page. my_route.stet keeps the layout, and editing.stet has the editor's state.
 - site/src/twin.tests plays the page beside a world of its own, so that a test can compare the canvas with the rules.
 - site/src/png_reader.tests decodes the saved picture for its test.
-- test/graphics_reset.py and test/sound.py each drive a Chromium of their own, since a page test can't reset the graphics or hear.
+- The scripts in test/ each drive a Chromium of their own, since a page test can't reset the graphics, hear, or come back to a page that the browser has kept.
 
 The page uses Stet's look, icons, dialog and shortcuts. It leaves out toasts, since the advice is one line that follows the flight and not a pile of notices. What the editor and Copy link say stays beside their controls, where it can't cover the kitchen. It leaves out zoomable too, since editing shows the whole kitchen, and its clicks and arrow keys are needed for placing. The three flying keys don't go through shortcuts, which reports a press but not a release. Nor do the mint's, which go by their place on the keyboard and work with Shift held, as those do.

@@ -141,11 +141,11 @@ pub fn touch_mint(touch: PointerEvent) {
   drop_mint()
 }
 
-// Nobody is flying once another window has the keyboard, and a key that's let go there is never
-// reported.
-task pause_on_blur {
+// Nobody is flying once the page is left or hidden, or another window has the keyboard, and a key
+// that's let go meanwhile is never reported. Any of these events can come without the others.
+task pause_on_leaving {
   loop {
-    await Window.wait_for(["blur"])
+    await Window.wait_for(["blur", "pagehide", "visibilitychange"])
     pause()
   }
 }
