@@ -9,7 +9,7 @@ const old_records =
   `{"routes":{"breakfast":{"ticks":9000,"lemons":1},"midnight":{"ticks":8100,"lemons":2}}}`
 
 // The saved picture has one pixel for each unit, inside a border of 40.
-fn saved_color(picture: Picture, x: F64, y: F64) -> (Int, Int, Int) {
+pub fn saved_color(picture: Picture, x: F64, y: F64) -> (Int, Int, Int) {
   picture.color_at((x + 40.0).to_int_clamped(), (y + 40.0).to_int_clamped())
 }
 
