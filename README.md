@@ -8,7 +8,7 @@ It's a web page that draws on a 2D canvas, written in Stet. Stet's pages are exp
     stet prove          # proves the claims
     stet test           # runs the tests, which need Chromium and take a few minutes
 
-With `--scripts`, the tests also reset a browser's graphics, measure its sound and go Back and Forward, which needs Python 3.10 or later.
+With `--scripts`, the tests also reset a browser's graphics, stain the whole kitchen, measure its sound and go Back and Forward, which needs Python 3.10 or later.
 
 ## How to play
 
@@ -31,6 +31,7 @@ A touch screen gets four buttons in place of the keys. The results appear where 
 - The mark on the pressure gauge is what a jet of drink takes to hover. Pressure falls as the drink goes, so a long hop needs some waggling on the way.
 - To land, rest upright on a coaster for 0.4 seconds, with the cap shut. Any stir starts that wait again. Any order will do. A coaster that you've already visited refills the bottle again, and a refill always starts at low pressure.
 - Furniture and clutter with a dark outline are solid where they're drawn, to within 12 units, and hitting them too fast bursts the bottle. For scale, the bottle is about 120 units tall. A burst or a flat bottle is a spill, and a new one is set out on your last coaster. Until then the keys do nothing, and the cap stays shut.
+- Stains cover the faces of furniture and clutter, but never their dark outer outlines, on the screen or in the saved picture.
 - Only the speed straight into a surface bursts the bottle, so an upright skid stops on its tacky feet, and can land.
 - There are three built-in routes, and one that you lay out. Each gives a lemon for finishing, one for no spills and one for beating its par. The browser keeps your best time and your most lemons.
 - A picture that hasn't been saved isn't kept. It's gone after Again, Next, Menu or a reload.
@@ -107,6 +108,7 @@ The proofs don't rule out a step that stops with an error or never ends. Most su
 - The bottle's middle never gets into anything solid, a bottle that has fallen on a coaster can be stood up, and a new bottle does come after a spill.
 - The hardest bump decides a burst, whatever else the bottle is touching, and an upright skid can land.
 - What's solid agrees with what's drawn. The tests read each piece of clutter's outline from the canvas and compare it with the solids both ways, and look for a drawn edge all round the furniture and the room.
+- Every outline that faces the air is still there with the whole kitchen painted over. The pot's and the teapot's are read back from under real stains too, in flight and in the saved picture.
 - Every built-in route can be finished under par with no spills, by an autopilot that has only the three keys. It also flies behind the menu.
 - A flight with no mint dropped goes as it did before there was one: the autopilot finishes each built-in route on the same tick. A flight that used the mint earns its lemons and its record.
 - The mint's keys and its button: with other keys or a finger held, and held themselves through a pause or a spill. The button's half second after a pause, however that ends. The four touch buttons and the dashboard fit without overlapping on five screens: 320 by 568, 390 by 800, 667 by 375, 800 by 390 and 1024 by 768.
@@ -128,6 +130,6 @@ The proofs don't rule out a step that stops with an error or never ends. Most su
 - site/src/game.stet has the state and the frame loop, and app.stet has the page. my_route.stet keeps the layout, and editing.stet has the editor's state.
 - site/src/twin.tests plays the page beside a world of its own, so that a test can compare the canvas with the rules.
 - site/src/png_reader.tests decodes the saved picture for its test.
-- The scripts in test/ each drive a Chromium of their own, since a page test can't reset the graphics, hear, or come back to a page that the browser has kept.
+- The scripts in test/ each drive a Chromium of their own, since a page test can't reset the graphics, paint on the canvas, hear, or come back to a page that the browser has kept.
 
 The page uses Stet's look, icons, dialog and shortcuts. It leaves out toasts, since the advice is one line that follows the flight and not a pile of notices. What the editor and Copy link say stays beside their controls, where it can't cover the kitchen. It leaves out zoomable too, since editing shows the whole kitchen, and its clicks and arrow keys are needed for placing. The three flying keys don't go through shortcuts, which reports a press but not a release. Nor do the mint's, which go by their place on the keyboard and work with Shift held, as those do.

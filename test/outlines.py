@@ -41,8 +41,9 @@ HELPERS = """
   }
 
   function is_near(i, reach, is_wanted) {
+    const x = i % width
     for (let down = -reach; down <= reach; down++)
-      for (let across = -reach; across <= reach; across++)
+      for (let across = Math.max(-reach, -x); across <= Math.min(reach, width - 1 - x); across++)
         if (is_wanted(i + down * width + across)) return true
     return false
   }

@@ -2,7 +2,7 @@
 import browser
 import ../rules/geometry { Rect, point }
 import ../rules/kitchen { chimney, counter, floor, fridge, hood, table_top }
-import ./sketch { Pen, at, box, box_of, circle, fill, ink, inked, label, line, paper }
+import ./sketch { Pen, at, box, box_of, circle, fill, ink, inked, label, line, outline, paper }
 
 const wood = "#dba36a"
 const steel = "#d5dde3"
@@ -23,10 +23,20 @@ pub fn draw(pen: Pen) {
   line(pen, "M0 {floor}H{kitchen.width}", ink, 3.5)
 }
 
-// This goes over the stains, so that no amount of mess can hide the edge of a shelf.
-pub fn outline_shelves(pen: Pen) {
-  for shelf in kitchen.shelves { line(pen, box_of(shelf, radius: 4.0), ink, 3.5) }
-  line(pen, box_of(kitchen.sill, radius: 5.0), ink, 3.5)
+// The outer edges alone. test/outlines.py checks that they agree with the drawing.
+pub fn draw_outlines(pen: Pen) {
+  for shelf in kitchen.shelves { outline(pen, box_of(shelf, radius: 4.0)) }
+  outline(pen, box_of(kitchen.sill, radius: 5.0))
+  outline(pen, box(-10.0, counter.top, cooker_left + 10.0, counter.height()))
+  outline(
+    pen,
+    box(cooker_left, counter.top, counter.right - cooker_left, counter.height(), radius: 4.0),
+  )
+  outline(pen, box_of(chimney))
+  outline(pen, box_of(hood, radius: 10.0))
+  outline(pen, box_of(table_top, radius: 6.0))
+  outline(pen, box(fridge.left, fridge.top, fridge.width() + 30.0, fridge.height(), radius: 14.0))
+  outline(pen, "M0 {floor}H{kitchen.width}")
 }
 
 fn shadow(pen: Pen, solid: Rect) {

@@ -1,12 +1,16 @@
 // The clutter on the shelves. Each prop is drawn from its top left corner, to fill its bounds.
 import ../rules/geometry { point }
 import ../rules/kitchen { Prop }
-import ./sketch { Pen, at, box, circle, fill, ink, inked, label, line, oval, paper }
+import ./sketch { Pen, at, box, circle, fill, ink, inked, label, line, outline, oval, paper }
 
 const coral = "#f08a76"
 const teal = "#4f979b"
 const mustard = "#e9b949"
 const steel = "#d5dde3"
+
+const left_arm = "V50Q1 50 1 34V22a6 6 0 0 1 12 0v10q0 5 5 5"
+const right_arm = "V28q5 0 5 -5V15a6 6 0 0 1 12 0V26Q55 41 38 41"
+const cactus_top = "{left_arm}V11a10 10 0 0 1 20 0{right_arm}"
 
 pub fn draw(pen: Pen) {
   for prop in Prop.all {
@@ -27,6 +31,44 @@ fn draw_one(pen: Pen, prop: Prop) {
     :cake => cake(pen)
     :radio => radio(pen)
     :cat => cat(pen)
+  }
+}
+
+pub fn draw_outlines(pen: Pen) {
+  for prop in Prop.all {
+    at(pen, point(prop.bounds.left, prop.bounds.top), () => {
+      outline(pen, silhouette(prop))
+      if prop == :pot { line(pen, "M2 26h5M133 26h5", ink, 9.0) }
+      if prop == :teapot {
+        line(pen, "M76.4 25.3Q91.4 25.2 88 42Q85.9 51.8 77.9 55.7", ink, 7.0)
+      }
+    })
+  }
+}
+
+// The outer edge of each drawing below, without its handles, which are thicker lines.
+// test/outlines.py checks that the two agree.
+fn silhouette(prop: Prop) -> Text {
+  cherry = "a6 6 0 1 1 6.6 0"
+  match prop {
+    :toaster => "M0 85V38Q0 14 26 14H30V10q0 -10 10 -10H94q10 0 10 10V14H109Q135 14 135 38V85z"
+    :jam =>
+      "M3 14.9V4q0 -4 4 -4H55q4 0 4 4V14.9q3 3 3 7.1V70q0 10 -10 10H10Q0 80 0 70V22q0 -4.1 3 -7.1z"
+    :books => "M0 125V3q0 -3 3 -3H27q3 0 3 3V14H60V7q0 -3 3 -3H87q3 0 3 3V10H117q3 0 3 3V125z"
+    :cereal => box(0.0, 0.0, 95.0, 135.0, radius: 3.0)
+    :cactus =>
+      "M18 62{cactus_top}V62H52q3 0 3 3v7q0 3 -3 3H50.1L45 105H10L4.9 75H3q-3 0 -3 -3v-7q0 -3 3 -3z"
+    :pot => "M10 11H9a5 5.5 0 0 1 0 -11H131a5 5.5 0 0 1 0 11H130V70q0 15 -15 15H25Q10 85 10 70z"
+    :tins => "M4 0H56q4 0 4 4V106q0 4 -4 4H4q-4 0 -4 -4V4q0 -4 4 -4z"
+    :teapot => "M28 75Q19.3 66.9 16.8 56.1Q4.7 46.7 0 20h10Q12.6 30.3 17.6 34Q23.4 13.5 43.8 12.1"
+      + "a6 6 0 1 1 6.4 0Q74.2 13.8 78 42Q80 62 66 75z"
+    :cake => "M9.4 67Q6 65 6 61V19q0 -7 7 -7H20.7{cherry}H46.7{cherry}H72.7{cherry}H87q7 0 7 7V61"
+      + "q0 4 -3.4 6H96a4 4 0 0 1 0 8H4a4 4 0 0 1 0 -8z"
+    :radio => box(0.0, 0.0, 102.0, 70.0, radius: 14.0)
+    :cat =>
+      "M85.3 110.2L84 105H12Q7.2 78 14.6 60Q2 53.4 2 36L4 0L24 14H46L66 0L68 36.7Q100 42.1 100 84"
+        + "q0 11.3 -4.6 16.5Q110.5 125 94.2 162.6Q89.8 174.4 98.3 180.8a6.75 6.75 0 0 1 -8.6 10.4"
+        + "Q74.2 177.6 81.7 157.5Q95 125.2 85.3 110.2"
   }
 }
 
@@ -63,9 +105,7 @@ fn cereal(pen: Pen) {
 }
 
 fn cactus(pen: Pen) {
-  left_arm = "V50Q1 50 1 34V22a6 6 0 0 1 12 0v10q0 5 5 5"
-  right_arm = "V28q5 0 5 -5V15a6 6 0 0 1 12 0V26Q55 41 38 41"
-  inked(pen, "M18 66{left_arm}V11a10 10 0 0 1 20 0{right_arm}V66z", "#6fb577")
+  inked(pen, "M18 66{cactus_top}V66z", "#6fb577")
   inked(pen, "M4 70h47l-6 35h-35z", "#d9805a")
   inked(pen, box(0.0, 62.0, 55.0, 13.0, radius: 3.0), "#e6946d")
 }

@@ -13,6 +13,7 @@ import ./furniture
 import ./guides { Guides }
 import ./halo
 import ./mess
+import ./props
 import ./sketch { Pen, box, dot, fill, ink, line, oval, paper, pen_of }
 import ./rocket
 
@@ -88,12 +89,21 @@ fn picture_frame(pen: Pen) {
 
 pub fn draw_world(pen: Pen, world: World) {
   seconds = F64(world.age) * tick_seconds
-  furniture.outline_shelves(pen)
+  outline_solids(pen)
   cat_eyes(pen, world.flight.bottle.body.position)
   drafts.draw(pen, world.flight.route, seconds)
   coasters.draw(pen, world.flight.route, world.flight.visited, seconds)
   mess.draw_spray(pen, world.spray)
   rocket.draw(pen, world.flight.bottle, world.is_cap_open, seconds)
+}
+
+// These go over the stains, so that no amount of mess can hide the edge of anything solid.
+fn outline_solids(pen: Pen) {
+  pen.save()
+  pen.clip(Path2D(box(0.0, 0.0, kitchen.width, kitchen.height)))
+  furniture.draw_outlines(pen)
+  props.draw_outlines(pen)
+  pen.restore()
 }
 
 // The cat watches the bottle, and its pupils widen as that comes near.

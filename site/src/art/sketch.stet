@@ -27,9 +27,11 @@ pub fn line(pen: Pen, shape: Str, color: Str, width: F64) {
   pen.stroke(Path2D(shape))
 }
 
+pub fn outline(pen: Pen, shape: Str) { line(pen, shape, ink, ink_width) }
+
 pub fn inked(pen: Pen, shape: Str, color: Str) {
   fill(pen, shape, color)
-  line(pen, shape, ink, ink_width)
+  outline(pen, shape)
 }
 
 pub fn box(x: F64, y: F64, width: F64, height: F64, radius: F64 = 0.0) -> Text {
