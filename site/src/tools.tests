@@ -1,7 +1,7 @@
 // Sound and Pause, by touch.
-import test_tabs { css, wait }
+import test_tabs { BrowserTab, css, wait }
 import ./playing { choices, reading }
-import ./touch { open_on_phone }
+import ./touch { open_on_phone, rock, touch_at }
 
 with test_tabs
 
@@ -26,4 +26,59 @@ test "Sound and Pause each take a tap while another finger holds Cap" {
   tab.tap("Carry on")
   wait(300ms)
   expect tab.count(css("dialog, .held")) == 0 and reading(tab, "Lemonade") == drink
+}
+
+// Taps this many pixels in from a button's top left corner. It's 41 pixels square.
+fn tap_part(tab: BrowserTab, button: Str, across: F64, down: F64) {
+  box = tab.bounding_box(button)
+  touch_at(tab, box.x + across, box.y + down, finger: 5)
+  tab.finger_up(finger: 5)
+}
+
+const parts: List<(F64, F64)> = [(20.0, 20.0), (5.0, 5.0), (36.0, 5.0), (5.0, 36.0), (36.0, 36.0)]
+
+table Others | targets: List<Text> {
+  no_finger  | []
+  on_cap     | [".cap"]
+  on_kitchen | ["canvas"]
+  everywhere | [".left", ".cap", "canvas", ".dashboard"]
+}
+
+// At 568 by 320 the pause comes up under part of its button, and elsewhere its backdrop does.
+test "one tap on Sound or Pause works once and does no more, whatever other fingers are down" {
+  set_time_limit(5m)
+  ((width, height), others) = (each((568, 320), (320, 568), (800, 390)), each(Others.all))
+  tab = open_on_phone(width, height)
+  rock(tab, "Tilt left")
+  for i, (across, down) in parts {
+    for finger, target in others.targets {
+      tab.finger_down(css(target), 20.0, 20.0, finger: finger + 1)
+    }
+
+    (sound, held) = (some("{i % 2 == 1}"), tab.texts(css(".held")))
+    tap_part(tab, "Sound", across, down)
+    wait(100ms)
+    expect choices(tab) == (0, sound, "0") and tab.texts(css(".held")) == held
+
+    time = reading(tab, "Time")
+    tap_part(tab, "Pause", across, down)
+    for finger in 1..=others.targets.size { tab.finger_up(finger: finger) }
+    wait(500ms)
+    expect choices(tab) == (1, sound, "0") and reading(tab, "Time") == time
+    tab.press("escape")
+    expect tab.count(css("dialog, .held")) == 0 and reading(tab, "Mint") == "Ready"
+  }
+}
+
+test "a finger that slides off Sound or Pause, or is interrupted, presses neither" {
+  set_time_limit(120s)
+  button = each("Sound", "Pause")
+  tab = open_on_phone()
+  tab.finger_down("Lift the cap", 20.0, 20.0)
+  tab.finger_down(button, 20.0, 20.0, finger: 2)
+  tab.finger_move(css("canvas"), 100.0, 100.0, finger: 2)
+  tab.finger_up(finger: 2)
+  tab.finger_down(button, 20.0, 20.0, finger: 2)
+  tab.cancel_touch()
+  expect choices(tab) == (0, some("true"), "0")
 }
