@@ -24,7 +24,7 @@ R and M work in a pause too. There M leaves the game paused, and R does just wha
 
 However you leave the page or hide it, a flight that's still there when you return is paused where you left it, with no key or finger held. If the browser loads the page afresh, you get the menu.
 
-A touch screen gets four buttons in place of the keys. The results appear where those were, so their buttons take no taps or clicks for the first second.
+A touch screen gets four buttons in place of the keys. The results appear where those were, so their buttons take no taps or clicks for the first second. One tap on Sound or Pause works once, whatever other fingers are down, and presses nothing that comes up under it. The pause's own buttons need the other fingers lifted.
 
 - The bottle flies cap down, on two straws. *Upright* means standing on those, and a fallen bottle can be picked up with a tilt key, unless it's wedged.
 - Three seconds after the bottle first lies fallen on something, the advice asks "Stuck?" and offers a new bottle. It stays, whatever the keys, until the bottle is up or spilled. Only the advice about a sigh, or about having nothing left to fly on, comes first. A wedged bottle is never given up for you, unless it's gone flat. A bottle that jams without falling gets no "Stuck?", though R still gets it out.
@@ -113,6 +113,7 @@ The proofs don't rule out a step that stops with an error or never ends. Most su
 - A flight with no mint dropped goes as it did before there was one: the autopilot finishes each built-in route on the same tick. A flight that used the mint earns its lemons and its record.
 - The mint's keys and its button: with other keys or a finger held, and held themselves through a pause or a spill. The button's half second after a pause, however that ends. The four touch buttons and the dashboard fit without overlapping on five screens: 320 by 568, 390 by 800, 667 by 375, 800 by 390 and 1024 by 768.
 - The page: its keys and their repeats, in flight and in a pause, its gauges, advice, pausing, touch buttons and records, some pixels of the kitchen, and one whole route that's flown by key presses, with a spill and without.
+- Sound and Pause by touch, with up to four other fingers down.
 - A flight comes back paused with nothing held, after Back and Forward, another address or another tab.
 - A bottle can start, be waggled and be refilled at every allowed place, with both drafts on. Breakfast's keys finish a layout of its coasters on the same tick, and a layout's steam and breeze push as Teatime's and Midnight snack's do.
 - The editor: by clicks, taps and keys alone, its marks, two tabs editing one layout, and a full storage. A kept route that's damaged starts over.

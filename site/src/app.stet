@@ -14,6 +14,7 @@ import ./views/menu { Menu }
 import ./views/pause { Pause }
 import ./views/results { Results }
 import ./views/thumbs { ThumbPad }
+import ./views/tool_button { ToolButton }
 
 // There's no way to the mint that skips the test for a pause or the menu.
 claim never uses World.drop_mint except [game.drop_mint]
@@ -77,10 +78,10 @@ view Bar() {
   <div class="bar">
     <Dashboard flight={game.world.flight}/>
     <div class="tools">
-      <button aria-label="Sound" aria-pressed={audio.is_on} on.click={audio.toggle()}>
+      <ToolButton aria-label="Sound" aria-pressed={audio.is_on} on.press={audio.toggle()}>
         <Icon name={if audio.is_on { icons.volume_2 } else { icons.volume_x }}/>
-      </button>
-      <button aria-label="Pause" on.click={game.pause()}><Icon name={icons.pause}/></button>
+      </ToolButton>
+      <ToolButton aria-label="Pause" on.press={game.pause()}><Icon name={icons.pause}/></ToolButton>
     </div>
   </div>
 }

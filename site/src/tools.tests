@@ -82,3 +82,18 @@ test "a finger that slides off Sound or Pause, or is interrupted, presses neithe
   tab.cancel_touch()
   expect choices(tab) == (0, some("true"), "0")
 }
+
+test "a double tap on Pause doesn't press Menu, which comes up under a corner of it" {
+  set_time_limit(120s)
+  tab = open_on_phone(568, 320)
+  rock(tab, "Tilt left")
+  if each(false, true) { tab.finger_down("Lift the cap", 20.0, 20.0) }
+  corner = tab.bounding_box("Pause")
+  for _ in 0..2 {
+    touch_at(tab, corner.x + 4.0, corner.y + 36.0, finger: 2)
+    tab.finger_up(finger: 2)
+    wait(150ms)
+  }
+
+  expect tab.bounding_box("Menu").overlaps(corner) and choices(tab) == (1, some("true"), "0")
+}
