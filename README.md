@@ -111,7 +111,8 @@ The proofs don't rule out a step that stops with an error or never ends. Most su
 - Every outline that faces the air is still there with the whole kitchen painted over. The pot's and the teapot's are read back from under real stains too, in flight and in the saved picture.
 - Every built-in route can be finished under par with no spills, by an autopilot that has only the three keys. It also flies behind the menu.
 - A flight with no mint dropped goes as it did before there was one: the autopilot finishes each built-in route on the same tick. A flight that used the mint earns its lemons and its record.
-- The mint's keys and its button: with other keys or a finger held, and held themselves through a pause or a spill. The button's half second after a pause, however that ends. The four touch buttons and the dashboard fit without overlapping on five screens: 320 by 568, 390 by 800, 667 by 375, 800 by 390 and 1024 by 768.
+- The mint's keys and its button: with other keys or a finger held, and held themselves through a pause or a spill. The button's half second after a pause, however that ends.
+- The touch buttons and the dashboard are in sight without overlapping, and the pause shows its whole width, though it may scroll down. That's on touch screens of 320 by 568, 360 by 720, 375 by 667 and 390 by 800, either way up, and some others.
 - The page: its keys and their repeats, in flight and in a pause, its gauges, advice, pausing, touch buttons and records, some pixels of the kitchen, and one whole route that's flown by key presses, with a spill and without.
 - Sound and Pause by touch, with up to four other fingers down.
 - A flight comes back paused with nothing held, after Back and Forward, another address or another tab.

@@ -92,6 +92,16 @@ main.with-panel { flex-direction: row-reverse }
 
 .pause { display: grid; gap: 1rem; width: 26rem; border: 4px solid var(--ink); background: var(--paper); color: var(--ink) }
 .pause > * { margin: 0 }
+.pause .choices { flex-wrap: wrap }
+
+@media (width < 30rem) {
+  .pause { padding-inline: 0.8rem }
+}
+
+/* The touch buttons come before the dashboard here, so they clear it however tall it is. */
+@media (orientation: landscape) {
+  .bar { order: 1 }
+}
 
 @media (width < 45rem), (height < 30rem) {
   .coach { font-size: 0.85rem }

@@ -21,7 +21,7 @@ test "the tilt buttons are clear of the dashboard on a small phone on its side" 
   expect not tab.bounding_box("Tilt left").overlaps(tab.bounding_box(css(".dashboard")))
 }
 
-// The four phones that README.md names, and a size on each side of every step in the styles.
+// The four phones that README.md names, and sizes at the steps in the styles, either way up.
 const screens: List<(Int, Int)> = [
   (320, 568),
   (360, 720),
@@ -29,11 +29,12 @@ const screens: List<(Int, Int)> = [
   (390, 800),
   (320, 575),
   (320, 576),
-  (360, 719),
+  (359, 719),
   (479, 844),
   (480, 844),
   (768, 1055),
   (768, 1056),
+  (768, 1120),
 ].flat_map(((short, long)) => [(short, long), (long, short)])
 
 fn holds(outer: BoundingBox, inner: BoundingBox) -> Bool {
@@ -54,14 +55,17 @@ test "on every phone, the pause cuts nothing off at either side, and doesn't scr
   set_time_limit(120s)
   tab = open_on_phone()
   tab.tap("Pause")
+  var misfits = List<(Int, Int)>()
   for (width, height) in screens {
     tab.resize(width, height)
     dialog = tab.bounding_box(css("dialog"))
     fits = holds(whole(width, height), dialog)
       and tab.bounding_boxes(css("dialog *")).all(part => holds_sideways(dialog, part))
       and not tab.overflows_horizontally(css("html, dialog, dialog :is(p, button, kbd)"))
-    expect (width, height, fits) == (width, height, true)
+    if not fits { misfits.push((width, height)) }
   }
+
+  expect misfits == []
 }
 
 // Lands on the drink that has the longest name.
@@ -82,6 +86,7 @@ test "on every phone, the buttons and the readings are in sight, and none overla
   set_time_limit(5m)
   tab = fly_to_blue_raspberry()
   parts = css(".thumbs button, .tools button, .dashboard > div")
+  var misfits = List<(Int, Int)>()
   for (width, height) in screens {
     tab.resize(width, height)
     boxes = tab.bounding_boxes(parts)
@@ -89,6 +94,8 @@ test "on every phone, the buttons and the readings are in sight, and none overla
       and boxes.all(box => holds(whole(width, height), box))
       and boxes.all(box => boxes.count(other => other.overlaps(box)) == 1)
       and not tab.overflows_horizontally(parts)
-    expect (width, height, fits) == (width, height, true)
+    if not fits { misfits.push((width, height)) }
   }
+
+  expect misfits == []
 }

@@ -23,6 +23,10 @@ dd { margin: 0; font-weight: 700; font-variant-numeric: tabular-nums; white-spac
 .gauge:nth-child(3) .level { background: radial-gradient(circle, #fff 25%, #0000 32%) 0 0 / 0.6rem 0.45rem, #8fb9d9 }
 .mark { position: absolute; inset-block: -0.2rem; width: 3px; border-radius: 2px; background: #fff }
 
+@media (width < 70rem) {
+  .dashboard { column-gap: 1rem }
+}
+
 /* The three gauges lie over the four figures. */
 @media (width < 66rem) {
   .dashboard { grid-template-columns: repeat(12, minmax(0, 1fr)); gap: 0.4rem 0.7rem; font-size: 0.75rem }
@@ -36,4 +40,10 @@ dd { margin: 0; font-weight: 700; font-variant-numeric: tabular-nums; white-spac
 @media (width < 36rem) {
   .gauge { grid-template-columns: 1fr; gap: 0.1rem }
   .figure { display: block }
+}
+
+/* The longest drink's name needs more than a third of this. */
+@media (width < 22.5rem) {
+  .gauge:nth-child(2) { grid-column: span 5 }
+  .gauge:nth-child(3) { grid-column: span 3 }
 }

@@ -26,5 +26,5 @@ button.held { background: var(--coral) }
 
 /* A phone on its side has no height to spare, so the buttons lie over the kitchen. */
 @media (orientation: landscape) {
-  .thumbs { position: fixed; inset: auto 0 4.2rem; opacity: 0.8 }
+  .thumbs { position: relative; margin-top: -5.35rem; padding-bottom: 0.35rem; opacity: 0.8 }
 }
