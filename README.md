@@ -63,6 +63,14 @@ Edit, in the menu, lays out My route, and is disabled while Shared route is chos
 - A kept route that can't be read, or breaks these rules, goes back to how it was at first. The records stay.
 - All of a browser's tabs have the same My route. A flight keeps the layout that it began with, and so do Again and Start again.
 
+## Limits
+
+- A mint that's dropped into a flat drink, or just before a refill, is wasted. Ctrl+↓ and the number pad don't drop it.
+- The letters that the page names suit a US keyboard. The arrows, Space and the buttons work on any.
+- Pointers to coasters can cover each other, or lie under a touch button.
+- If something outside the game damages one saved record, all the records start afresh.
+- In a high-contrast theme, the dashboard has its figures but no bars.
+
 ## The rules, and how they're checked
 
 Liquid, dissolved gas and free gas are counted in whole units, so that rounding can't make or lose any.
