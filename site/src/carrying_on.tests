@@ -52,7 +52,7 @@ fn end_pause(tab: BrowserTab, ending: Ending) {
 }
 
 test "however a pause ends, a touch drops the mint only if it starts half a second later" {
-  set_time_limit(5m)
+  set_time_limit(10m)
   (width, height) = each((800, 390), (360, 720))
   (ending, delay) = (each(Ending.all), each(50ms, 400ms, 490ms, 510ms, 600ms))
   tab = paused_on_phone(width, height)

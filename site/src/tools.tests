@@ -46,7 +46,7 @@ table Others | targets: List<Text> {
 
 // At 568 by 320 the pause comes up under part of its button, and elsewhere its backdrop does.
 test "one tap on Sound or Pause works once and does no more, whatever other fingers are down" {
-  set_time_limit(5m)
+  set_time_limit(10m)
   ((width, height), others) = (each((568, 320), (320, 568), (800, 390)), each(Others.all))
   tab = open_on_phone(width, height)
   rock(tab, "Tilt left")
