@@ -46,7 +46,7 @@ Each flight has one mint, on every route, and the dashboard shows it as Ready or
 - Once dropped it's used, even if the gauge was full or the drink flat.
 - It works in the air or on the ground, any way up, and whatever other keys are held. But as with the flying keys, a press with Ctrl, Alt or ⌘ is left to the browser, so Ctrl+S doesn't spend it.
 - Before a flying key has started the clock, in a pause, while a new bottle is on its way and after the finish, a press does nothing, then or later, and the mint is kept.
-- For half a second after a pause ends, a touch that starts on Mint does nothing, then or later, so a double tap on Carry on doesn't spend it. ↓, S and the three flying buttons work at once.
+- For half a second after a pause ends, a touch that starts on Mint does nothing, then or later, so a double tap on Carry on doesn't spend it. A mouse on the Mint button waits the same half second as a finger. ↓, S and the three flying buttons work at once.
 
 ## Your own route
 
@@ -67,6 +67,7 @@ Edit, in the menu, lays out My route, and is disabled while Shared route is chos
 
 - A mint that's dropped into a flat drink, or just before a refill, is wasted. Ctrl+↓ and the number pad don't drop it.
 - The letters that the page names suit a US keyboard. The arrows, Space and the buttons work on any.
+- Letting go of a key while ⌘ is held hasn't been tried on a Mac.
 - Pointers to coasters can cover each other, or lie under a touch button.
 - If something outside the game damages one saved record, all the records start afresh.
 - In a high-contrast theme, the dashboard has its figures but no bars.
