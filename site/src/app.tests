@@ -1,5 +1,7 @@
 import test_tabs { becomes_true, css, wait }
-import ./playing { hold, open_game, reading, topple, waggle }
+import ./helpers/flying { hold, topple, waggle }
+import ./helpers/readings { reading }
+import ./helpers/tabs { open_game }
 
 with test_tabs
 

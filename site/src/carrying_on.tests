@@ -1,12 +1,13 @@
 // The pause lies over the touch buttons, so a tap that's meant for it can come down on Mint.
 import test_tabs { BoundingBox, BrowserTab, css, wait }
-import ./playing { reading }
-import ./touch { open_on_phone, rock, stab }
+import ./helpers/fingers { rock, stab }
+import ./helpers/readings { reading }
+import ./helpers/tabs { open_game_on_phone }
 
 with test_tabs
 
 fn paused_on_phone(width: Int = 800, height: Int = 390) -> BrowserTab {
-  tab = open_on_phone(width, height)
+  tab = open_game_on_phone(width, height)
   rock(tab, "Tilt left")
   tab.tap("Pause")
   tab

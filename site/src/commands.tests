@@ -1,5 +1,7 @@
 import test_tabs { BrowserTab, css, wait }
-import ./playing { choices, hold, open_game }
+import ./helpers/flying { hold }
+import ./helpers/readings { Status, status }
+import ./helpers/tabs { open_game }
 
 with test_tabs
 
@@ -35,15 +37,15 @@ test "every key that the pause dialog lists works there, wherever the focus is" 
   expect tab.has_text(css("dialog"), command.label)
   can_give_up = tab.is_enabled("New bottle")
   expect can_give_up == (occasion == :in_flight)
-  (_, _, spills) = choices(tab)
+  spills = status(tab).spills
 
   move_focus(tab, focus)
   tab.press(command.keys)
   wait(100ms)
-  expect choices(tab) == match command.id {
-    :pause => (0, some("true"), spills)
-    :give_up => if can_give_up { (0, some("true"), "1") } else { (1, some("true"), spills) }
-    :toggle_sound => (1, some("false"), spills)
+  expect status(tab) == match command.id {
+    :pause => Status { spills }
+    :give_up => if can_give_up { Status { spills: 1 } } else { Status { is_paused: true, spills } }
+    :toggle_sound => Status { is_paused: true, is_muted: true, spills }
   }
 }
 
@@ -51,16 +53,16 @@ test "a key counts once in a pause and after it, however many pauses came before
   tab = paused(:in_flight)
   tab.press("escape")
   tab.press("m")
-  expect choices(tab) == (0, some("false"), "0")
+  expect status(tab) == Status { is_muted: true }
   tab.press("escape")
   tab.press("m")
-  expect choices(tab) == (1, some("true"), "0")
+  expect status(tab) == Status { is_paused: true }
 }
 
 test "the browser's own shortcuts aren't taken for commands in a pause" {
   tab = paused(:in_flight)
   for keys in ["ctrl+m", "alt+m", "alt+r"] {
     tab.press(keys)
-    expect choices(tab) == (1, some("true"), "0")
+    expect status(tab) == Status { is_paused: true }
   }
 }

@@ -1,8 +1,9 @@
-import test_tabs { BrowserTab, css, open_blank_tab, wait }
-import ./playing {
-  chosen, click_kitchen, kitchen_color, kitchen_pixel, listed, open_keeping, open_menu, reading,
-  route_key, set_out, shows_coaster,
-}
+import test_tabs { BrowserTab, css, wait }
+import ./helpers/colors { kitchen_color, shows_coaster, whole_view }
+import ./helpers/editor { click_kitchen, listed, set_out }
+import ./helpers/readings { chosen_route, reading }
+import ./helpers/tabs { open_keeping, open_menu, open_menu_on_phone, route_key }
+import ./rules/geometry { point }
 
 with test_tabs
 
@@ -50,7 +51,7 @@ test "a click is exact enough to settle a tie, or the very limit of its reach" {
   expect set_out(tab, :blue_raspberry, 1737.5, 400.0).ends_with("at (1735, 400).")
   expect par(tab) == "Par is 78 seconds."
   tab.click("Done")
-  expect chosen(tab) == ["My route", "Par is 78 seconds."]
+  expect chosen_route(tab) == ["My route", "Par is 78 seconds."]
 }
 
 test "the par follows each change, and removing the second coaster disables Fly! again" {
@@ -130,16 +131,12 @@ test "with no room left in the browser's storage, a route can still be laid out 
 test "on a phone, either way up, taps lay out a route and the kitchen keeps still" {
   set_time_limit(120s)
   (width, height) = each((360, 720), (320, 568), (667, 375))
-  tab = open_blank_tab()
-  tab.add_touch_screen()
-  tab.resize(width, height)
-  tab.visit("/")
-  tab.set_frame_rate(20)
+  tab = open_menu_on_phone(width, height)
   tab.tap("Edit")
   kitchen = tab.bounding_box(css("canvas"))
   tab.tap("Blue raspberry")
-  (across, down) = kitchen_pixel(tab, 60.0, 640.0)
-  tab.finger_down(css("canvas"), across, down)
+  pixel = whole_view(tab).on_screen(point(60.0, 640.0))
+  tab.finger_down(css("canvas"), pixel.x, pixel.y)
   tab.finger_up()
   expect listed(tab) == ["Lemonade (430, 1000)", "Blue raspberry (145, 680)"]
   expect tab.bounding_box(css("canvas")) == kitchen

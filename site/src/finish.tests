@@ -1,17 +1,15 @@
 import test_tabs { BrowserTab, becomes_true, css, open_blank_tab, role, wait }
-import ./playing { fly_to_the_end, kitchen_color, open_game, open_menu, reading }
-import ./png_reader { Picture }
+import ./helpers/colors { kitchen_color, saved_color }
+import ./helpers/flying { fly_to_the_end }
+import ./helpers/png_reader { Picture }
+import ./helpers/readings { reading }
+import ./helpers/tabs { open_game, open_menu, records_key }
 import ./rules/world { World }
 
 with test_tabs
 
 const old_records =
   `{"routes":{"breakfast":{"ticks":9000,"lemons":1},"midnight":{"ticks":8100,"lemons":2}}}`
-
-// The saved picture has one pixel for each unit, inside a border of 40.
-pub fn saved_color(picture: Picture, x: F64, y: F64) -> (Int, Int, Int) {
-  picture.color_at((x + 40.0).to_int_clamped(), (y + 40.0).to_int_clamped())
-}
 
 // These are plain patches of the fridge, a cupboard, the chimney and the oven, and a coaster.
 fn expect_the_kitchen_in(picture: Picture, tab: BrowserTab) {
@@ -25,7 +23,7 @@ fn expect_the_kitchen_in(picture: Picture, tab: BrowserTab) {
 test "a whole breakfast ends in a painted kitchen, a score, a picture and a record" {
   set_time_limit(10m)
   tab = open_game()
-  tab.store(:local, "lemonade-lander", old_records)
+  tab.store(:local, records_key, old_records)
 
   // A small window is quicker to paint, and there are hundreds of keys to press.
   tab.resize(320, 240)
@@ -80,7 +78,7 @@ test "the autopilot behind the menu sets no record" {
 
 test "records that can't be read are ignored" {
   tab = open_blank_tab()
-  tab.store(:local, "lemonade-lander", `{"routes":{"breakfast":{"ticks":-5,"lemons":9}}}`)
+  tab.store(:local, records_key, `{"routes":{"breakfast":{"ticks":-5,"lemons":9}}}`)
   tab.visit("/")
   expect tab.is_visible("Fly!") and tab.count(css(".best")) == 0
 }

@@ -1,9 +1,10 @@
 // The signs round the bottle, which a player flies by.
 import math { pi, tau }
 import test_tabs { css }
+import ./helpers/colors { Color }
+import ./helpers/twin { Twin }
 import ./rules/bottle { Controls }
 import ./rules/geometry { point }
-import ./twin { Color, Twin }
 
 with test_tabs
 

@@ -1,5 +1,7 @@
 import test_tabs { BrowserTab, css, wait }
-import ./playing { fly_until, hold, mint_readings, open_game, open_menu, reading }
+import ./helpers/flying { fly_until, hold }
+import ./helpers/readings { mint_readings, reading }
+import ./helpers/tabs { open_game, open_menu }
 import ./rules/world { World }
 
 with test_tabs

@@ -1,8 +1,8 @@
 import test_tabs { BrowserTab, css, wait }
-import ./playing {
-  chosen, hold, kitchen_color, open_keeping, open_menu, reading, record_for, route_key,
-  shows_coaster, waggle,
-}
+import ./helpers/colors { kitchen_color, shows_coaster }
+import ./helpers/flying { hold, waggle }
+import ./helpers/readings { chosen_route, reading }
+import ./helpers/tabs { open_keeping, open_menu, record_for, records_key, route_key }
 import ./rules/codes { breakfast_code, unlawful_codes }
 
 with test_tabs
@@ -15,7 +15,8 @@ test "at first My route has only its lemonade, so Fly! is disabled and says why"
   expect tab.texts(css(".route b")) == ["Breakfast", "Teatime", "Midnight snack", "My route"]
   tab.click("My route")
   wait(100ms)
-  expect chosen(tab) == ["My route", "No par yet."] and shows_coaster(tab, :lemonade, 430, 1000)
+  expect chosen_route(tab) == ["My route", "No par yet."]
+    and shows_coaster(tab, :lemonade, 430, 1000)
   expect tab.is_disabled("Fly!") and tab.is_visible(why_not)
   tab.click("Teatime")
   expect tab.is_enabled("Fly!") and not tab.is_visible(why_not)
@@ -28,7 +29,7 @@ test "behind the menu, a layout shows in a whole clean kitchen, by day, with its
   wait(6s)
   tab.click("My route")
   wait(6s)
-  expect chosen(tab) == ["My route", "Par is 41 seconds."]
+  expect chosen_route(tab) == ["My route", "Par is 41 seconds."]
   expect shows_coaster(tab, :cream_soda, 740, 800) and shows_coaster(tab, :ginger_beer, 835, 240)
   expect [966.0, 970.0, 974.0].any(y => kitchen_color(tab, 430.0, y) == (255, 210, 31))
 
@@ -47,16 +48,16 @@ test "behind the menu, a layout shows in a whole clean kitchen, by day, with its
 test "a kept route that can't be read, or breaks the rules, starts over, and the records stay" {
   set_time_limit(120s)
   tab = open_keeping(breakfast_code)
-  tab.store(:local, "lemonade-lander", record_for(breakfast_code))
+  tab.store(:local, records_key, record_for(breakfast_code))
   for text in unlawful_codes.map(code => "\"{code}\"") + ["\"lemon", "[1]", ""] {
     tab.store(:local, route_key, text)
     tab.reload()
     tab.click("My route")
-    expect chosen(tab) == ["My route", "No par yet."]
+    expect chosen_route(tab) == ["My route", "No par yet."]
   }
 
   tab.store(:local, route_key, "\"{breakfast_code}\"")
-  expect chosen(tab) == ["My route", "Par is 41 seconds.", "Best 0:26.6"]
+  expect chosen_route(tab) == ["My route", "Par is 41 seconds.", "Best 0:26.6"]
 }
 
 fn fly_mine(code: Str) -> BrowserTab {
@@ -110,5 +111,5 @@ test "a flight keeps its layout when another tab changes My route, and the menu 
   expect reading(tab, "Coasters") == "0 of 3"
   tab.click("Pause")
   tab.click("Menu")
-  expect chosen(tab) == ["My route", "No par yet."] and tab.is_disabled("Fly!")
+  expect chosen_route(tab) == ["My route", "No par yet."] and tab.is_disabled("Fly!")
 }

@@ -1,9 +1,9 @@
 // What the player sees of the drink and the cap has to be what decides the jet.
 import test_tabs
+import ./helpers/twin { Twin }
 import ./rules/bottle { Controls, Turn }
 import ./rules/geometry { Point, point }
 import ./rules/shape
-import ./twin { Twin }
 
 with test_tabs
 

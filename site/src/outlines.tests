@@ -1,13 +1,15 @@
 // A player steers by what they see, so what's solid has to agree with the canvas's dark outlines.
-import test_tabs { BrowserTab, TestColor, css, wait }
-import ./playing { open_game }
+import test_tabs { BrowserTab, wait }
+import ./helpers/colors { Color, color_in }
+import ./helpers/tabs { open_game_with_canvas }
 import ./rules/body { resting_places }
+import ./rules/camera { Framing }
 import ./rules/geometry { Point, Rect, point, rect }
 import ./rules/kitchen { Prop }
 
 with test_tabs
 
-const frame = TestColor { r: 255, g: 250, b: 240, a: 255 }
+const frame = (255, 250, 240)
 const leeway = 12.0
 
 // An outline is 3.5 units wide, so a walk in steps of this size can't cross one.
@@ -17,24 +19,25 @@ const stride = 2.0
 const leeway_at_a_step = leeway - 1.5 * stride
 
 // On a canvas of 2500 by 1450, the whole kitchen shows with one pixel for each unit.
+const unit_for_pixel = Framing {
+  scale: 1.0,
+  offset: point(50.0, 50.0),
+  screen: point(2500.0, 1450.0),
+}
+
 fn open_whole_kitchen() -> BrowserTab {
-  tab = open_game()
-  tab.resize(2500, 1450 + 800 - tab.bounding_box(css("canvas")).height.round().to_int_clamped())
+  tab = open_game_with_canvas(2500, 1450)
   wait(100ms)
   tab
 }
 
-fn color_at(tab: BrowserTab, place: Point) -> TestColor {
-  tab.color_at(css("canvas"), place.x + 50.0, place.y + 50.0)
-}
-
-fn is_dark(color: TestColor) -> Bool { color.r + color.g + color.b < 330 }
+fn is_dark(color: Color) -> Bool { color.0 + color.1 + color.2 < 330 }
 
 // The side walls and the ceiling are drawn as the picture's frame, and not with an outline.
 fn is_near_an_edge(tab: BrowserTab, place: Point) -> Bool {
   for distance in 0..=12 by 2 {
     for direction in [point(0.0, 1.0), point(0.0, -1.0), point(1.0, 0.0), point(-1.0, 0.0)] {
-      color = color_at(tab, place + direction * F64(distance))
+      color = color_in(tab, unit_for_pixel, place + direction * F64(distance))
       if is_dark(color) or color == frame { return true }
     }
   }
@@ -50,7 +53,7 @@ fn survey(tab: BrowserTab, area: Rect) -> (List<Point>, List<Point>) {
     place = point(area.left + F64(column) * stride, area.top + F64(row) * stride)
     if not area.contains(place) or seen.has((column, row)) { continue }
     seen.add((column, row))
-    if is_dark(color_at(tab, place)) {
+    if is_dark(color_in(tab, unit_for_pixel, place)) {
       outline.push(place)
     } else {
       air.push(place)

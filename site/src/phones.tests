@@ -1,15 +1,16 @@
 // What has to fit on a small touch screen.
-import test_tabs { BoundingBox, BrowserTab, css, open_blank_tab, wait }
-import ./playing { fly_until, reading }
+import test_tabs { BoundingBox, BrowserTab, css }
+import ./helpers/flying { fly_until }
+import ./helpers/readings { reading }
+import ./helpers/tabs { open_game_on_phone }
 import ./rules/world { World }
-import ./touch { open_on_phone }
 
 with test_tabs
 
 test "the pause shows the whole of Menu on a narrow phone" {
   set_time_limit(120s)
   (width, height) = each((360, 720), (320, 568))
-  tab = open_on_phone(width, height)
+  tab = open_game_on_phone(width, height)
   tab.tap("Pause")
   (dialog, menu) = (tab.bounding_box(css("dialog")), tab.bounding_box("Menu"))
   expect menu.x + menu.width < dialog.x + dialog.width
@@ -17,7 +18,7 @@ test "the pause shows the whole of Menu on a narrow phone" {
 
 test "the tilt buttons are clear of the dashboard on a small phone on its side" {
   set_time_limit(120s)
-  tab = open_on_phone(568, 320)
+  tab = open_game_on_phone(568, 320)
   expect not tab.bounding_box("Tilt left").overlaps(tab.bounding_box(css(".dashboard")))
 }
 
@@ -53,7 +54,7 @@ fn whole(width: Int, height: Int) -> BoundingBox {
 
 test "on every phone, the pause cuts nothing off at either side, and doesn't scroll sideways" {
   set_time_limit(120s)
-  tab = open_on_phone()
+  tab = open_game_on_phone()
   tab.tap("Pause")
   var misfits = List<(Int, Int)>()
   for (width, height) in screens {
@@ -70,13 +71,8 @@ test "on every phone, the pause cuts nothing off at either side, and doesn't scr
 
 // Lands on the drink that has the longest name.
 fn fly_to_blue_raspberry() -> BrowserTab {
-  tab = open_blank_tab()
-  tab.add_touch_screen()
-  tab.resize(320, 240)
-  tab.visit("/#lemonade.430.1000-cherryade.185.680-blue_raspberry.740.800-still")
-  tab.set_frame_rate(20)
-  tab.tap("Fly!")
-  wait(100ms)
+  link = "/#lemonade.430.1000-cherryade.185.680-blue_raspberry.740.800-still"
+  tab = open_game_on_phone(320, 240, address: link)
   _ = fly_until(tab, World.new(:breakfast), flight => flight.landings() == 1)
   expect reading(tab, "Blue raspberry") == "400 ml"
   tab

@@ -1,5 +1,7 @@
 import test_tabs { BrowserTab, TestColor, css, wait }
-import ./playing { hold, kitchen_color, open_at_life_size, open_game, open_menu }
+import ./helpers/colors { kitchen_color }
+import ./helpers/flying { hold }
+import ./helpers/tabs { open_at_life_size, open_game, open_menu }
 
 with test_tabs
 

@@ -1,7 +1,9 @@
 // A key that's held down repeats, and a player can't tell how often it will.
 import test_tabs { css, wait }
 import ./commands
-import ./playing { choices, hold, open_game }
+import ./helpers/flying { hold }
+import ./helpers/readings { Status, status }
+import ./helpers/tabs { open_game, sound_key }
 
 with test_tabs
 
@@ -10,7 +12,7 @@ const keys: List<Text> = commands.in_flight.map(command => "{command.keys}") + [
 
 type Occasion = in_flight | in_a_pause | just_before_a_pause
 
-fn choices_after(key: Str, occasion: Occasion, is_repeating: Bool) -> List<(Int, Text?, Text)> {
+fn statuses_after(key: Str, occasion: Occasion, is_repeating: Bool) -> List<Status> {
   tab = open_game()
   tab.resize(320, 480)
   tab.set_frame_rate(10)
@@ -20,16 +22,16 @@ fn choices_after(key: Str, occasion: Occasion, is_repeating: Bool) -> List<(Int,
   if occasion == :just_before_a_pause and tab.count(css("dialog")) == 0 { tab.click("Pause") }
 
   // This is long enough for a new bottle to come.
-  var seen = List<(Int, Text?, Text)>()
+  var seen = List<Status>()
   for _ in 0..3 {
     wait(500ms)
     if is_repeating { tab.key_repeat(key) }
-    seen.push(choices(tab))
+    seen.push(status(tab))
   }
 
   tab.key_up(key)
-  seen.push(choices(tab))
-  tab.store(:local, "lemonade-lander-sound", none)
+  seen.push(status(tab))
+  tab.store(:local, sound_key, none)
   tab.close()
   seen
 }
@@ -37,5 +39,5 @@ fn choices_after(key: Str, occasion: Occasion, is_repeating: Bool) -> List<(Int,
 test "a key that repeats does just what it would have done without repeating" {
   set_time_limit(5m)
   (key, occasion) = (each(keys), each(Occasion.all))
-  expect choices_after(key, occasion, true) == choices_after(key, occasion, false)
+  expect statuses_after(key, occasion, true) == statuses_after(key, occasion, false)
 }

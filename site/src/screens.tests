@@ -1,5 +1,7 @@
 import test_tabs { css, role, wait }
-import ./playing { hold, open_game, open_menu, reading, waggle }
+import ./helpers/flying { hold, waggle }
+import ./helpers/readings { reading }
+import ./helpers/tabs { open_game, open_menu }
 
 with test_tabs
 

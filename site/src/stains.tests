@@ -1,10 +1,12 @@
 // A player steers by the dark outlines, so no stain may hide one.
 import test_tabs { BrowserTab, becomes_true, css, wait }
-import ./finish { saved_color }
-import ./playing { fly_to_the_end, fly_until, open_menu, reading }
-import ./png_reader { Picture }
+import ./helpers/colors { Color, color_in, saved_color }
+import ./helpers/flying { fly_to_the_end, fly_until }
+import ./helpers/png_reader { Picture }
+import ./helpers/readings { reading }
+import ./helpers/tabs { open_game }
 import ./rules/bottle { Controls }
-import ./rules/camera { Camera }
+import ./rules/camera { Camera, Framing }
 import ./rules/geometry { Point, point }
 import ./rules/kitchen { Prop }
 import ./rules/world { World }
@@ -18,45 +20,37 @@ const teapot_handle: List<Point> = [point(82.0, 26.5), point(88.5, 37.0), point(
 const teapot_spout: List<Point> = [point(5.0, 20.0), point(13.0, 31.0), point(9.0, 47.0)]
 
 fn start_midnight() -> BrowserTab {
-  tab = open_menu()
-  tab.click("Midnight snack")
-  tab.click("Fly!")
-  wait(100ms)
+  tab = open_game(route: "Midnight snack")
 
   // A small window is quicker to paint.
   tab.resize(320, 240)
   tab
 }
 
-// Pauses the flight in a large window, and waits for the camera to come to rest.
-fn look_closely(tab: BrowserTab) {
+// Pauses the flight in a large window, and returns the close-up that the camera comes to rest on.
+fn look_closely(tab: BrowserTab, world: World) -> Framing {
   tab.press("escape")
   wait(5s)
   tab.resize(1600, 900)
   wait(100ms)
+  canvas = tab.bounding_box(css("canvas"))
+  Camera.following(world.flight).framing(point(canvas.width, canvas.height))
 }
 
 fn place_on(prop: Prop, part: Point) -> Point { point(prop.bounds.left, prop.bounds.top) + part }
 
-fn color_on(tab: BrowserTab, world: World, prop: Prop, part: Point) -> (Int, Int, Int) {
-  canvas = tab.bounding_box(css("canvas"))
-  framing = Camera.following(world.flight).framing(point(canvas.width, canvas.height))
-  pixel = framing.on_screen(place_on(prop, part))
-  color = tab.color_at(css("canvas"), pixel.x, pixel.y)
-  (color.r, color.g, color.b)
-}
-
-fn is_ink(color: (Int, Int, Int)) -> Bool { color.0 + color.1 + color.2 < 200 }
-fn is_lemonade(color: (Int, Int, Int)) -> Bool { color.0 > 180 and color.2 < 90 }
+fn is_ink(color: Color) -> Bool { color.0 + color.1 + color.2 < 200 }
+fn is_lemonade(color: Color) -> Bool { color.0 > 180 and color.2 < 90 }
 
 test "the pot and the teapot keep their outlines on a first flight of Midnight snack" {
   set_time_limit(10m)
   tab = start_midnight()
   world = fly_until(tab, World.new(:midnight), flight => flight.ticks == 1950)
-  look_closely(tab)
+  close_up = look_closely(tab, world)
   expect reading(tab, "Time") == "0:16.2"
-  expect pot_side.filter(part => not is_ink(color_on(tab, world, :pot, part))) == []
-  expect teapot_lid.filter(part => not is_ink(color_on(tab, world, :teapot, part))) == []
+  expect pot_side.filter(part => not is_ink(color_in(tab, close_up, place_on(:pot, part)))) == []
+  expect teapot_lid.filter(part => not is_ink(color_in(tab, close_up, place_on(:teapot, part))))
+    == []
 }
 
 test "after three tries at one hop, the teapot has its outline, and lemonade on its face" {
@@ -69,11 +63,11 @@ test "after three tries at one hop, the teapot has its outline, and lemonade on 
     world = fly_until(tab, world, flight => flight.ticks == end)
   }
 
-  look_closely(tab)
+  close_up = look_closely(tab, world)
   outline = teapot_lid + teapot_handle + teapot_spout
-  expect outline.filter(part => not is_ink(color_on(tab, world, :teapot, part))) == []
+  expect outline.filter(part => not is_ink(color_in(tab, close_up, place_on(:teapot, part)))) == []
   for face_or_wall in [point(47.0, 20.0), point(70.0, -5.0)] {
-    expect is_lemonade(color_on(tab, world, :teapot, face_or_wall))
+    expect is_lemonade(color_in(tab, close_up, place_on(:teapot, face_or_wall)))
   }
 }
 

@@ -1,26 +1,27 @@
 // Sound and Pause, by touch.
 import test_tabs { BrowserTab, css, wait }
-import ./playing { choices, reading }
-import ./touch { open_on_phone, rock, touch_at }
+import ./helpers/fingers { rock, touch_at }
+import ./helpers/readings { Status, reading, status }
+import ./helpers/tabs { open_game_on_phone }
 
 with test_tabs
 
 test "Sound and Pause each take a tap while another finger holds Cap" {
   set_time_limit(120s)
   (width, height) = each((390, 800), (800, 390))
-  tab = open_on_phone(width, height)
+  tab = open_game_on_phone(width, height)
   tab.finger_down("Lift the cap", 20.0, 20.0)
   tab.finger_down("Sound", 20.0, 20.0, finger: 2)
   tab.finger_up(finger: 2)
   wait(500ms)
-  expect choices(tab) == (0, some("false"), "0") and tab.texts(css(".held")) == ["Cap"]
+  expect status(tab) == Status { is_muted: true } and tab.texts(css(".held")) == ["Cap"]
 
   tab.finger_down("Pause", 20.0, 20.0, finger: 2)
   expect tab.texts(css(".held")) == ["Cap"]
   tab.finger_up(finger: 2)
   tab.finger_up()
   wait(500ms)
-  expect choices(tab) == (1, some("false"), "0")
+  expect status(tab) == Status { is_paused: true, is_muted: true }
 
   drink = reading(tab, "Lemonade")
   tab.tap("Carry on")
@@ -48,23 +49,23 @@ table Others | targets: List<Text> {
 test "one tap on Sound or Pause works once and does no more, whatever other fingers are down" {
   set_time_limit(10m)
   ((width, height), others) = (each((568, 320), (320, 568), (800, 390)), each(Others.all))
-  tab = open_on_phone(width, height)
+  tab = open_game_on_phone(width, height)
   rock(tab, "Tilt left")
   for i, (across, down) in parts {
     for finger, target in others.targets {
       tab.finger_down(css(target), 20.0, 20.0, finger: finger + 1)
     }
 
-    (sound, held) = (some("{i % 2 == 1}"), tab.texts(css(".held")))
+    (is_muted, held) = (i % 2 == 0, tab.texts(css(".held")))
     tap_part(tab, "Sound", across, down)
     wait(100ms)
-    expect choices(tab) == (0, sound, "0") and tab.texts(css(".held")) == held
+    expect status(tab) == Status { is_muted } and tab.texts(css(".held")) == held
 
     time = reading(tab, "Time")
     tap_part(tab, "Pause", across, down)
     for finger in 1..=others.targets.size { tab.finger_up(finger: finger) }
     wait(500ms)
-    expect choices(tab) == (1, sound, "0") and reading(tab, "Time") == time
+    expect status(tab) == Status { is_paused: true, is_muted } and reading(tab, "Time") == time
     tab.press("escape")
     expect tab.count(css("dialog, .held")) == 0 and reading(tab, "Mint") == "Ready"
   }
@@ -73,19 +74,19 @@ test "one tap on Sound or Pause works once and does no more, whatever other fing
 test "a finger that slides off Sound or Pause, or is interrupted, presses neither" {
   set_time_limit(120s)
   button = each("Sound", "Pause")
-  tab = open_on_phone()
+  tab = open_game_on_phone()
   tab.finger_down("Lift the cap", 20.0, 20.0)
   tab.finger_down(button, 20.0, 20.0, finger: 2)
   tab.finger_move(css("canvas"), 100.0, 100.0, finger: 2)
   tab.finger_up(finger: 2)
   tab.finger_down(button, 20.0, 20.0, finger: 2)
   tab.cancel_touch()
-  expect choices(tab) == (0, some("true"), "0")
+  expect status(tab) == Status {}
 }
 
 test "a double tap on Pause doesn't press Menu, which comes up under a corner of it" {
   set_time_limit(120s)
-  tab = open_on_phone(568, 320)
+  tab = open_game_on_phone(568, 320)
   rock(tab, "Tilt left")
   if each(false, true) { tab.finger_down("Lift the cap", 20.0, 20.0) }
   corner = tab.bounding_box("Pause")
@@ -95,5 +96,5 @@ test "a double tap on Pause doesn't press Menu, which comes up under a corner of
     wait(150ms)
   }
 
-  expect tab.bounding_box("Menu").overlaps(corner) and choices(tab) == (1, some("true"), "0")
+  expect tab.bounding_box("Menu").overlaps(corner) and status(tab) == Status { is_paused: true }
 }

@@ -1,31 +1,16 @@
-import test_tabs { BoundingBox, BrowserTab, css, open_blank_tab, role, wait }
-import ./playing { fly_to_the_end, hold, mint_readings, reading, topple }
+import test_tabs { BrowserTab, css, role, wait }
+import ./helpers/fingers { rock, stab }
+import ./helpers/flying { fly_to_the_end, hold, topple }
+import ./helpers/readings { mint_readings, reading }
+import ./helpers/tabs { open_game_on_phone }
 import ./rules/bottle { Controls }
 import ./rules/world { World }
 
 with test_tabs
 
-pub fn open_on_phone(width: Int = 360, height: Int = 720) -> BrowserTab {
-  tab = open_blank_tab()
-  tab.add_touch_screen()
-  tab.resize(width, height)
-  tab.visit("/")
-  tab.set_frame_rate(20)
-  expect not tab.overflows_horizontally(css("html"))
-  tab.tap("Fly!")
-  wait(100ms)
-  tab
-}
-
-pub fn rock(tab: BrowserTab, button: Str) {
-  tab.finger_down(button, 20.0, 20.0)
-  wait(150ms)
-  tab.finger_up()
-}
-
 test "one thumb waggles while the other holds the cap" {
   set_time_limit(120s)
-  tab = open_on_phone()
+  tab = open_game_on_phone()
   for _ in 0..6 {
     rock(tab, "Tilt left")
     rock(tab, "Tilt right")
@@ -39,7 +24,7 @@ test "one thumb waggles while the other holds the cap" {
 }
 
 test "a touch that slides off its button, or is interrupted, doesn't stay held" {
-  tab = open_on_phone()
+  tab = open_game_on_phone()
   tab.finger_down("Lift the cap", 20.0, 20.0)
   expect tab.count(css(".held")) == 1
   tab.finger_move(css("canvas"), 100.0, 100.0)
@@ -52,7 +37,7 @@ test "a touch that slides off its button, or is interrupted, doesn't stay held" 
 
 test "a stuck player with no R key is sent to the pause for a new bottle" {
   set_time_limit(120s)
-  tab = open_on_phone()
+  tab = open_game_on_phone()
   topple(tab)
   wait(5s)
   expect tab.texts(css(".coach")) == ["Stuck? Hold ← to stand up, or pause for a new bottle."]
@@ -65,7 +50,7 @@ test "a stuck player with no R key is sent to the pause for a new bottle" {
 test "the four buttons and the whole dashboard are in sight, and none overlaps another" {
   set_time_limit(120s)
   (width, height) = each((390, 800), (800, 390), (320, 568), (667, 375), (1024, 768))
-  tab = open_on_phone(width, height)
+  tab = open_game_on_phone(width, height)
   expect tab.texts(css(".thumbs button")) == ["←", "→", "Mint", "Cap"]
   boxes = tab.bounding_boxes(css(".thumbs button, .tools button, .dashboard > div"))
   expect boxes.size == 13
@@ -82,7 +67,7 @@ test "the four buttons and the whole dashboard are in sight, and none overlaps a
 test "the pause and the menu name the Mint button, and the pause's own buttons stay in sight" {
   set_time_limit(120s)
   (width, height) = each((390, 800), (800, 390), (667, 375))
-  tab = open_on_phone(width, height)
+  tab = open_game_on_phone(width, height)
   tab.tap("Pause")
   expect tab.texts(css("dialog .how kbd")) == ["←", "→", "Cap", "Mint"]
   (dialog, last) = (tab.bounding_box(css("dialog")), tab.bounding_box("Menu"))
@@ -102,7 +87,7 @@ fn dribble(tab: BrowserTab) {
 test "Mint waits for the first flying button, and then raises the pressure by a bar, once" {
   set_time_limit(120s)
   (width, height) = each((390, 800), (800, 390))
-  tab = open_on_phone(width, height)
+  tab = open_game_on_phone(width, height)
   tab.tap("Mint")
   wait(500ms)
   expect mint_readings(tab) == ["0.3 bar", "100%", "Ready"] and reading(tab, "Time") == "0:00.0"
@@ -118,7 +103,7 @@ test "Mint waits for the first flying button, and then raises the pressure by a 
 test "Mint works while another finger holds Cap" {
   set_time_limit(120s)
   (width, height) = each((390, 800), (800, 390))
-  tab = open_on_phone(width, height)
+  tab = open_game_on_phone(width, height)
   tab.finger_down("Lift the cap", 20.0, 20.0)
   wait(50ms)
   tab.finger_down("Mint", 20.0, 20.0, finger: 2)
@@ -129,7 +114,7 @@ test "Mint works while another finger holds Cap" {
 
 test "a finger that's on Mint before the new bottle comes doesn't drop it, even as it lifts" {
   set_time_limit(120s)
-  tab = open_on_phone()
+  tab = open_game_on_phone()
   dribble(tab)
   tab.tap("Pause")
   tab.tap("New bottle")
@@ -139,19 +124,6 @@ test "a finger that's on Mint before the new bottle comes doesn't drop it, even 
   expect mint_readings(tab) == ["0.3 bar", "100%", "Ready"]
   tab.tap("Mint")
   expect mint_readings(tab) == ["1.3 bar", "94%", "Used"]
-}
-
-// Puts a finger on a point of the screen, whatever is there now.
-pub fn touch_at(tab: BrowserTab, x: F64, y: F64, finger: Int = 1) {
-  on_top = css(if tab.count(css("dialog")) == 0 { "main" } else { "dialog" })
-  corner = tab.bounding_box(on_top)
-  tab.finger_down(on_top, x - corner.x, y - corner.y, finger: finger)
-}
-
-// Taps the middle of a box, whatever is there now.
-pub fn stab(tab: BrowserTab, box: BoundingBox) {
-  touch_at(tab, box.x + box.width / 2.0, box.y + box.height / 2.0)
-  tab.finger_up()
 }
 
 fn finish_with_a_spill(tab: BrowserTab) {
@@ -166,7 +138,7 @@ fn finish_with_a_spill(tab: BrowserTab) {
 // A whole route is slow to fly, so this one flight checks two things.
 test "the results show which lemon a spill cost, and a thumb that's still flying doesn't wipe them" {
   set_time_limit(10m)
-  tab = open_on_phone()
+  tab = open_game_on_phone()
   cap = tab.bounding_box("Lift the cap")
 
   // A small window is quicker to paint.

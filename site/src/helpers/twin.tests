@@ -1,14 +1,15 @@
 // A game on the page, with a world of the test's own that's given the same keys. The twin says
 // what's true, and where to look for it on the canvas.
-import test_tabs { BrowserTab, css, wait }
-import ./playing { change_keys, open_at_life_size, reading }
-import ./rules/bottle { Bottle, Controls }
-import ./rules/camera { Camera }
-import ./rules/geometry { Point, point }
-import ./rules/readouts
-import ./rules/world { World }
-
-pub type Color = (Int, Int, Int)
+import test_tabs { BrowserTab, wait }
+import ../rules/bottle { Bottle, Controls }
+import ../rules/camera { Camera }
+import ../rules/geometry { Point, point }
+import ../rules/readouts
+import ../rules/world { World }
+import ./colors { Color, color_in }
+import ./flying { change_keys }
+import ./readings { reading }
+import ./tabs { open_at_life_size }
 
 pub type Twin {
   pub readonly tab: BrowserTab,
@@ -48,9 +49,7 @@ pub fn Twin.is_in_step(self) -> Bool {
 
 // The color at a place in the kitchen.
 pub fn Twin.color_at(self, place: Point) -> Color {
-  pixel = @camera.framing(point(1400.0, 760.0)).on_screen(place)
-  color = @tab.color_at(css("canvas"), pixel.x, pixel.y)
-  (color.r, color.g, color.b)
+  color_in(@tab, @camera.framing(point(1400.0, 760.0)), place)
 }
 
 // The color at a part of the bottle, which turns with it.
