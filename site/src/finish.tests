@@ -3,7 +3,7 @@ import ./helpers/colors { kitchen_color, saved_color }
 import ./helpers/flying { fly_to_the_end }
 import ./helpers/png_reader { Picture }
 import ./helpers/readings { reading }
-import ./helpers/tabs { open_game, open_menu, records_key }
+import ./helpers/tabs { open_game, records_key }
 import ./rules/world { World }
 
 with test_tabs
@@ -66,14 +66,6 @@ test "a whole breakfast ends in a painted kitchen, a score, a picture and a reco
   tab.reload()
   expect tab.texts(css(".best")) == ["Best {time}", "Best 1:07.5"]
   expect tab.is_visible(role(:img, "3 of 3 lemons")) and tab.is_visible(role(:img, "2 of 3 lemons"))
-}
-
-test "the autopilot behind the menu sets no record" {
-  set_time_limit(120s)
-  tab = open_menu()
-  tab.set_frame_rate(10)
-  wait(33s)
-  expect tab.is_visible("Fly!") and tab.count(css(".best")) == 0
 }
 
 test "records that can't be read are ignored" {

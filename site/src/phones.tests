@@ -7,27 +7,13 @@ import ./rules/world { World }
 
 with test_tabs
 
-test "the pause shows the whole of Menu on a narrow phone" {
-  set_time_limit(120s)
-  (width, height) = each((360, 720), (320, 568))
-  tab = open_game_on_phone(width, height)
-  tab.tap("Pause")
-  (dialog, menu) = (tab.bounding_box(css("dialog")), tab.bounding_box("Menu"))
-  expect menu.x + menu.width < dialog.x + dialog.width
-}
-
-test "the tilt buttons are clear of the dashboard on a small phone on its side" {
-  set_time_limit(120s)
-  tab = open_game_on_phone(568, 320)
-  expect not tab.bounding_box("Tilt left").overlaps(tab.bounding_box(css(".dashboard")))
-}
-
-// The four phones that README.md names, and sizes at the steps in the styles, either way up.
+// The four phones that README.md names, a tablet and the steps in the styles, either way up.
 const screens: List<(Int, Int)> = [
   (320, 568),
   (360, 720),
   (375, 667),
   (390, 800),
+  (768, 1024),
   (320, 575),
   (320, 576),
   (359, 719),
@@ -54,14 +40,15 @@ fn whole(width: Int, height: Int) -> BoundingBox {
 
 test "on every phone, the pause cuts nothing off at either side, and doesn't scroll sideways" {
   set_time_limit(120s)
-  tab = open_game_on_phone()
+  tab = open_game_on_phone(1024, 768)
   tab.tap("Pause")
   var misfits = List<(Int, Int)>()
   for (width, height) in screens {
     tab.resize(width, height)
-    dialog = tab.bounding_box(css("dialog"))
+    (dialog, menu) = (tab.bounding_box(css("dialog")), tab.bounding_box("Menu"))
     fits = holds(whole(width, height), dialog)
       and tab.bounding_boxes(css("dialog *")).all(part => holds_sideways(dialog, part))
+      and menu.x + menu.width < dialog.x + dialog.width
       and not tab.overflows_horizontally(css("html, dialog, dialog :is(p, button, kbd)"))
     if not fits { misfits.push((width, height)) }
   }
@@ -69,29 +56,44 @@ test "on every phone, the pause cuts nothing off at either side, and doesn't scr
   expect misfits == []
 }
 
-// Lands on the drink that has the longest name.
-fn fly_to_blue_raspberry() -> BrowserTab {
-  link = "/#lemonade.430.1000-cherryade.185.680-blue_raspberry.740.800-still"
-  tab = open_game_on_phone(320, 240, address: link)
-  _ = fly_until(tab, World.new(:breakfast), flight => flight.landings() == 1)
-  expect reading(tab, "Blue raspberry") == "400 ml"
-  tab
+test "the pause and the menu name the Mint button, and the pause's own buttons stay in sight" {
+  set_time_limit(120s)
+  (width, height) = each((390, 800), (800, 390), (667, 375))
+  tab = open_game_on_phone(width, height)
+  tab.tap("Pause")
+  expect tab.texts(css("dialog .how kbd")) == ["←", "→", "Cap", "Mint"]
+  (dialog, last) = (tab.bounding_box(css("dialog")), tab.bounding_box("Menu"))
+  expect last.y + last.height < dialog.y + dialog.height <= F64(height)
+  tab.tap("Menu")
+  expect tab.texts(css(".panel .how kbd")) == ["←", "→", "Cap", "Mint"]
+}
+
+fn flight_misfits(tab: BrowserTab) -> List<(Int, Int)> {
+  parts = css(".thumbs button, .tools button, .dashboard > div")
+  screens.filter(((width, height)) => {
+    tab.resize(width, height)
+    (boxes, dashboard) = (tab.bounding_boxes(parts), tab.bounding_box(css(".dashboard")))
+    thumbs = tab.bounding_boxes(css(".thumbs button"))
+    fits = boxes.size == 13
+      and boxes.all(box => holds(whole(width, height), box))
+      and boxes.all(box => boxes.count(other => other.overlaps(box)) == 1)
+      and thumbs.all(box => box.width >= 44.0 and not box.overlaps(dashboard))
+      and not tab.overflows_horizontally(parts)
+    not fits
+  })
 }
 
 test "on every phone, the buttons and the readings are in sight, and none overlaps another" {
   set_time_limit(5m)
-  tab = fly_to_blue_raspberry()
-  parts = css(".thumbs button, .tools button, .dashboard > div")
-  var misfits = List<(Int, Int)>()
-  for (width, height) in screens {
-    tab.resize(width, height)
-    boxes = tab.bounding_boxes(parts)
-    fits = boxes.size == 13
-      and boxes.all(box => holds(whole(width, height), box))
-      and boxes.all(box => boxes.count(other => other.overlaps(box)) == 1)
-      and not tab.overflows_horizontally(parts)
-    if not fits { misfits.push((width, height)) }
-  }
+  tab = open_game_on_phone(
+    address: "/#lemonade.430.1000-cherryade.185.680-blue_raspberry.740.800-still"
+  )
+  expect tab.texts(css(".thumbs button")) == ["←", "→", "Mint", "Cap"]
+  expect flight_misfits(tab) == []
 
-  expect misfits == []
+  // This lands on the drink that has the longest name. A small window is quicker to paint.
+  tab.resize(320, 240)
+  _ = fly_until(tab, World.new(:breakfast), flight => flight.landings() == 1)
+  expect reading(tab, "Blue raspberry") == "400 ml"
+  expect flight_misfits(tab) == []
 }

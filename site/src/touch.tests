@@ -1,3 +1,4 @@
+// Flying by the four touch buttons.
 import test_tabs { BrowserTab, css, role, wait }
 import ./helpers/fingers { rock, stab }
 import ./helpers/flying { fly_to_the_end, hold, topple }
@@ -45,35 +46,6 @@ test "a stuck player with no R key is sent to the pause for a new bottle" {
   tab.tap("New bottle")
   wait(2s)
   expect reading(tab, "Spills") == "1" and not tab.has_text(css(".coach"), "Stuck?")
-}
-
-test "the four buttons and the whole dashboard are in sight, and none overlaps another" {
-  set_time_limit(120s)
-  (width, height) = each((390, 800), (800, 390), (320, 568), (667, 375), (1024, 768))
-  tab = open_game_on_phone(width, height)
-  expect tab.texts(css(".thumbs button")) == ["←", "→", "Mint", "Cap"]
-  boxes = tab.bounding_boxes(css(".thumbs button, .tools button, .dashboard > div"))
-  expect boxes.size == 13
-  for i, box in boxes {
-    expect box.x >= 0.0 and box.x + box.width <= F64(width)
-    expect box.y >= 0.0 and box.y + box.height <= F64(height)
-    expect not boxes[..i].any(other => other.overlaps(box))
-  }
-
-  expect not tab.overflows_horizontally(css(".thumbs button, .dashboard > div"))
-  expect tab.bounding_boxes(css(".thumbs button")).all(box => box.width >= 44.0)
-}
-
-test "the pause and the menu name the Mint button, and the pause's own buttons stay in sight" {
-  set_time_limit(120s)
-  (width, height) = each((390, 800), (800, 390), (667, 375))
-  tab = open_game_on_phone(width, height)
-  tab.tap("Pause")
-  expect tab.texts(css("dialog .how kbd")) == ["←", "→", "Cap", "Mint"]
-  (dialog, last) = (tab.bounding_box(css("dialog")), tab.bounding_box("Menu"))
-  expect last.y + last.height < dialog.y + dialog.height <= F64(height)
-  tab.tap("Menu")
-  expect tab.texts(css(".panel .how kbd")) == ["←", "→", "Cap", "Mint"]
 }
 
 // Starts the clock, and waits for the refill.
