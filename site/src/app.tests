@@ -69,3 +69,12 @@ test "the coach offers a new bottle to a player who stays down, until they stand
   expect tab.texts(css(".coach")) == ["Lift the cap with Space. Short bursts are best."]
   expect reading(tab, "Spills") == "0"
 }
+
+test "a frame counts for a tenth of a second at most" {
+  set_time_limit(120s)
+  tab = open_game()
+  tab.set_frame_rate(5)
+  wait(1s)
+  hold(tab, "left", 4s)
+  expect reading(tab, "Time") == "0:02.0"
+}

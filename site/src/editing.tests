@@ -190,6 +190,20 @@ test "a route can be laid out and flown by keys alone" {
   expect tab.stored(:local, route_key) == `"lemonade.430.1000-limeade.745.800-breeze"`
 }
 
+test "an arrow with Ctrl or Alt doesn't aim, and each visit begins with the same drink and aim" {
+  set_time_limit(120s)
+  tab = open_editor()
+  press_each(tab, "ctrl+right alt+up meta+down")
+  expect tab.texts(css(".notice")) == ["Choose a drink, then click or tap a green strip."]
+  tab.press("right")
+  expect tab.texts(css(".notice")) == ["The cross is at (850, 1000)."]
+
+  for button in ["Limeade", "Done", "Edit"] { tab.click(button) }
+  expect tab.texts(css(".drink [aria-pressed=true] b")) == ["Cherryade"]
+  tab.press("left")
+  expect tab.texts(css(".notice")) == ["The cross is at (750, 1000)."]
+}
+
 test "leaving the editor gives the focus to Fly!, or to Edit if there's nothing to fly" {
   set_time_limit(120s)
   tab = open_editor()

@@ -30,3 +30,19 @@ test "the sound is turned off by its button or by M, and that's remembered" {
   tab.press("m")
   expect tab.attribute("Sound", "aria-pressed") == "true"
 }
+
+test "a flying key is left to the browser with Ctrl, Alt or ⌘, but not with Shift" {
+  set_time_limit(120s)
+  tab = open_game()
+  for chord in ["ctrl+left", "alt+d", "meta+space"] { tab.press(chord) }
+  for (modifier, key) in [("ctrl", "space"), ("alt", "d"), ("meta", "left")] {
+    tab.key_down(modifier)
+    hold(tab, key, 500ms)
+    tab.key_up(modifier)
+  }
+
+  expect [reading(tab, "Time"), reading(tab, "Lemonade")] == ["0:00.0", "400 ml"]
+  tab.key_down("shift")
+  hold(tab, "left", 500ms)
+  expect reading(tab, "Time") == "0:00.5"
+}

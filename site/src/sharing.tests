@@ -140,6 +140,17 @@ test "a friend who opens the link can fly it for a record of their own, and keep
   }
 }
 
+test "a link whose coasters are out of order has the record and the link of the same layout" {
+  set_time_limit(120s)
+  in_order = "lemonade.430.1000-cream_soda.740.800-breeze"
+  tab = open_menu()
+  tab.visit("/#cream_soda.740.800-lemonade.430.1000-breeze")
+  expect chosen_route(tab) == ["Shared route", "Par is 12 seconds."]
+  tab.store(:local, records_key, record_for(in_order))
+  expect chosen_route(tab) == ["Shared route", "Par is 12 seconds.", "Best 0:26.6"]
+  expect tab.value("Link").ends_with("/#{in_order}")
+}
+
 test "a link that's cut short, or isn't a route that could be flown, is refused and changes nothing" {
   set_time_limit(5m)
   tab = open_keeping(three_coasters)
