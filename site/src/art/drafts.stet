@@ -1,13 +1,13 @@
 // Moving air, drawn as wisps that drift through the area where it pushes.
 import browser
 import math { pi }
+import ../rules/air { Draft }
 import ../rules/geometry { point }
-import ../rules/routes { Draft, Route, has_draft }
+import ../rules/routes { Route }
 import ./sketch { Pen, at, line, scatter }
 
 pub fn draw(pen: Pen, route: Route, seconds: F64) {
-  for draft in Draft.all {
-    if not has_draft(route, draft) { continue }
+  for draft in route.air().drafts {
     for i in 0..12 { wisp(pen, draft, i, seconds) }
   }
 }

@@ -1,35 +1,21 @@
 // A layout as one line of text, such as "lemonade.430.1000-cherryade.185.680-steam". That's how
 // it's kept, what a link holds and what its record is filed under, so it mustn't change.
+import ./air { Air }
 import ./drinks { Drink }
 import ./layout { Layout, Placing }
 import ./spots { Spot, is_open }
-
-// A code always ends in one of these, and none begins another, so one that's cut short never reads.
-table Air | has_steam: Bool | has_breeze: Bool {
-  still   | false           | false
-  steam   | true            | false
-  breeze  | false           | true
-  both    | true            | true
-}
-
-table air_of(has_steam: Bool, has_breeze: Bool) -> Air {
-  false | false => :still
-  true  | false => :steam
-  false | true  => :breeze
-  true  | true  => :both
-}
 
 spec fn is_code_of(code: [u8], layout: Layout) -> Bool {
   words = code.parts('-')
   words.size == layout.placings.size + 1
     and (every i, placing in layout.placings { words[i] == write_placing(placing) })
-    and words[layout.placings.size] == air_of(layout.has_steam, layout.has_breeze).name
+    and words[layout.placings.size] == layout.air.name
 }
 
 pub fn write(layout: Layout) -> Text {
   claim is_code_of(result, layout)
 
-  joined(layout.placings.map(write_placing), air_of(layout.has_steam, layout.has_breeze).name)
+  joined(layout.placings.map(write_placing), layout.air.name)
 }
 
 // The words, with a hyphen after each, and then `last`.
@@ -57,6 +43,8 @@ pub fn parse(code: Str) -> Layout? {
   }
 
   words = code.split('-').list()
+
+  // No air's name begins another's, so a code that's cut short never reads.
   air = try Air.from_name(try words.last())
   var placings = List<Placing>()
   for i, word in words[..words.size - 1] {
@@ -65,7 +53,7 @@ pub fn parse(code: Str) -> Layout? {
     placings.push(try parse_placing(word))
   }
 
-  Layout.of(placings, air.has_steam, air.has_breeze)
+  Layout.of(placings, air)
 }
 
 fn parse_placing(word: Str) -> Placing? {

@@ -1,8 +1,9 @@
+import ./air { Draft }
 import ./drinks { Drink }
 import ./geometry { Point, point }
 import ./layout { layout_of, like_breakfast }
 import ./pilot { Pilot }
-import ./routes { Draft, built_in }
+import ./routes { built_in }
 import ./spots { open_spots }
 
 const above_the_sill = point(740.0, 720.0)

@@ -1,8 +1,9 @@
 // A route that a player has laid out: where its coasters lie, and how the air moves.
+import ./air { Air, Draft }
 import ./drinks { Drink }
 import ./geometry { Point }
 import ./kitchen
-import ./routes { Coaster, Draft }
+import ./routes { Coaster }
 import ./spots { Spot, is_open, open_spots }
 
 // Two coasters on one top are at least this far apart, middle to middle.
@@ -17,8 +18,7 @@ pub data Placing { drink: Drink, spot: Spot }
 // if they're laid out alike, however each was arrived at.
 pub type Layout {
   pub readonly placings: List<Placing>,
-  pub readonly has_steam: Bool,
-  pub readonly has_breeze: Bool,
+  pub readonly air: Air,
   // A flight reads these at every tick, so they're only worked out once.
   pub readonly coasters: List<Coaster>,
 }
@@ -53,21 +53,20 @@ fn coaster_at(placing: Placing) -> Coaster {
 
 fn crowds(one: Spot, other: Spot) -> Bool { one.y == other.y and (one.x - other.x).abs() < spacing }
 
-fn laid_out(take placings: List<Placing>, has_steam: Bool, has_breeze: Bool) -> Layout {
+fn laid_out(take placings: List<Placing>, air: Air) -> Layout {
   proved require is_lawful(placings)
 
-  Layout { coasters: placings.map(coaster_at), placings, has_steam, has_breeze }
+  Layout { coasters: placings.map(coaster_at), placings, air }
 }
 
 pub fn Layout.new() -> Layout {
-  laid_out([Placing { drink: :lemonade, spot: Spot { x: 430, y: 1000 } }], false, false)
+  laid_out([Placing { drink: :lemonade, spot: Spot { x: 430, y: 1000 } }], :still)
 }
 
 // The placings can come in any order. It's none unless they could have been laid out.
-pub fn Layout.of(placings: [Placing], has_steam: Bool, has_breeze: Bool) -> Layout? {
+pub fn Layout.of(placings: [Placing], air: Air) -> Layout? {
   claim if result is some(layout) {
-    is_permutation(layout.placings, placings)
-      and (layout.has_steam, layout.has_breeze) == (has_steam, has_breeze)
+    is_permutation(layout.placings, placings) and layout.air == air
   }
 
   claim if is_lawful(placings) {
@@ -83,7 +82,7 @@ pub fn Layout.of(placings: [Placing], has_steam: Bool, has_breeze: Bool) -> Layo
     }
   }
 
-  laid_out(sorted, has_steam, has_breeze)
+  laid_out(sorted, air)
 }
 
 pub fn Layout.spot_of(self, drink: Drink) -> Spot? {
@@ -139,7 +138,7 @@ pub fn Layout.place(edit self, drink: Drink, aim: Point) -> Bool {
   spot = @spot_near(drink, aim) else return false
   before = @placings.filter(other => Int(other.drink) < Int(drink))
   after = @placings.filter(other => Int(other.drink) > Int(drink))
-  self = laid_out(before + [Placing { drink, spot }] + after, @has_steam, @has_breeze)
+  self = laid_out(before + [Placing { drink, spot }] + after, @air)
   true
 }
 
@@ -149,32 +148,21 @@ pub fn Layout.remove(edit self, drink: Drink) {
   claim keeps_all_but(drink, old self, self)
 
   if drink == :lemonade { return }
-  self = laid_out(@placings.filter(other => other.drink != drink), @has_steam, @has_breeze)
+  self = laid_out(@placings.filter(other => other.drink != drink), @air)
 }
 
 spec fn keeps_all_but(drink: Drink, before: Layout, after: Layout) -> Bool {
-  (before.has_steam, before.has_breeze) == (after.has_steam, after.has_breeze)
-    and every other: Placing {
-      other.drink == drink or before.placings.has(other) == after.placings.has(other)
-    }
-}
-
-pub fn Layout.has_draft(self, draft: Draft) -> Bool {
-  match draft {
-    :steam => @has_steam
-    :breeze => @has_breeze
+  before.air == after.air and every other: Placing {
+    other.drink == drink or before.placings.has(other) == after.placings.has(other)
   }
 }
 
 pub fn Layout.switch(edit self, draft: Draft, is_on: Bool) {
   claim every it: Draft {
-    @has_draft(it) == if it == draft { is_on } else { old @has_draft(it) }
+    @air.has(it) == if it == draft { is_on } else { old @air.has(it) }
   }
 
   claim @placings == old @placings
 
-  match draft {
-    :steam => @has_steam = is_on
-    :breeze => @has_breeze = is_on
-  }
+  @air = @air.switched(draft, is_on)
 }

@@ -33,7 +33,7 @@ fn placed(edit layout: Layout, drink: Drink, x: F64, y: F64) -> (Int, Int)? {
 test "at first the lemonade is alone on the counter, in still air" {
   expect Layout().coasters
     == [Coaster { ground: point(430.0, 1000.0), drink: :lemonade, place: "the counter" }]
-  expect not Layout().has_steam and not Layout().has_breeze
+  expect Layout().air.drafts.is_empty()
 }
 
 test "a coaster goes to the nearest allowed place, if that's within 200 units" {
@@ -91,7 +91,7 @@ pub fn flyable(edits: [Edit]) -> Layout {
   layout
 }
 
-// This goes by the ticket's words and the stretches that were measured by hand.
+// This goes by the rule in README.md, and the stretches that were measured by hand.
 fn model_place(edit model: Map<Drink, (Int, Int)>, drink: Drink, aim_x: Int, aim_y: Int) {
   var choices = List<(Int, Int, Int)>()
   for (_, y, first, last) in stretches {
@@ -123,6 +123,6 @@ test "any edits give the layout that a plain model does" (edits: List<Edit>) {
       == Drink.all.filter_map(drink => model.get(drink).map(at => (drink, at.0, at.1)))
     expect layout.coasters.map(coaster => (coaster.drink, coaster.ground))
       == places_of(layout).map(((drink, x, y)) => (drink, point(F64(x), F64(y))))
-    expect Draft.all.all(draft => layout.has_draft(draft) == (drafts.get(draft) else false))
+    expect Draft.all.all(draft => layout.air.has(draft) == (drafts.get(draft) else false))
   }
 }

@@ -1,7 +1,8 @@
 // The trips round the kitchen: where their coasters lie, and how the air moves.
+import ./air { Air }
 import ./codes
 import ./drinks { Drink }
-import ./geometry { Point, Rect, point, rect }
+import ./geometry { Point, point }
 import ./layout { Layout, are_spaced }
 import ./par
 import ./spots { Spot, is_open, open_spots, spot_at }
@@ -10,11 +11,6 @@ pub const coaster_radius = 62.0
 
 // `ground` is the middle of the coaster, on the surface that it lies on.
 pub data Coaster { ground: Point, drink: Drink, place: Text }
-
-pub table Draft | area: Rect                         | push: Point {
-  steam         | rect(1185.0, 570.0, 1365.0, 915.0) | point(0.0, -170.0)
-  breeze        | rect(600.0, 420.0, 1200.0, 800.0)  | point(90.0, 0.0)
-}
 
 pub type Route = breakfast | teatime | midnight | mine(Layout) | shared(Layout)
 
@@ -170,20 +166,13 @@ pub proof fn coasters_are_allowed(route: Route) {
 // With only the coaster that it starts on, a flight would have nowhere to go.
 pub fn Route.can_be_flown(self) -> Bool { @coasters().size >= 2 }
 
-pub fn has_draft(route: Route, draft: Draft) -> Bool {
-  match route {
-    :breakfast => false
-    :teatime => draft == :steam
-    :midnight => draft == :breeze
-    :mine(layout) | :shared(layout) => layout.has_draft(draft)
+pub fn Route.air(self) -> Air {
+  match self {
+    :breakfast => :still
+    :teatime => :steam
+    :midnight => :breeze
+    :mine(layout) | :shared(layout) => layout.air
   }
 }
 
-pub fn Route.wind_at(self, place: Point) -> Point {
-  var wind = point(0.0, 0.0)
-  for draft in Draft.all {
-    if has_draft(self, draft) and draft.area.contains(place) { wind += draft.push }
-  }
-
-  wind
-}
+pub fn Route.wind_at(self, place: Point) -> Point { @air().wind_at(place) }

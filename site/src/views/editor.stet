@@ -5,8 +5,8 @@ import ../editing
 import ../game
 import ../input
 import ../my_route
+import ../rules/air { Draft }
 import ../rules/drinks { Drink }
-import ../rules/routes { Draft }
 import ./menu { FlyButton }
 
 pub view Editor() {
@@ -74,7 +74,7 @@ view DraftSwitch(draft: Draft, name: Str) {
     <input
       type="checkbox"
       role="switch"
-      checked={my_route.layout.has_draft(draft)}
+      checked={my_route.layout.air.has(draft)}
       on.change={my_route.switch(draft, checked)}
     />
     {name}
