@@ -1,6 +1,7 @@
 // The one line of advice that's most use to the player now.
 import ./drinks { Drink }
-import ./flight { Mishap, has_been_down }
+import ./flight { Mishap }
+import ./past { has_been_down }
 import ./world { World }
 
 // At the pressure that just hovers, the bottle can't climb, so the coach asks for some more.

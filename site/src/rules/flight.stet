@@ -1,16 +1,17 @@
-// One attempt at a route: its landings, its refills and its spills.
-import ./body { Body, standing_height }
+// One attempt at a route: its landings, its refills and its spills. `Flight.advance` is a tick,
+// and its steps follow it.
+import ./body { Body }
 import ./bottle { Bottle, Controls, keeps_every_unit, obeys_the_nozzle }
 import ./contents { Contents, Jet, obeys_the_mint }
-import ./layout { are_spaced }
-import ./routes { Coaster, Route, coaster_radius }
-import ./spots { is_open, spot_at }
+import ./past {
+  Snapshot, has_lain_still, has_stayed, is_latest_fall, is_latest_stay, is_support_earned,
+  rests_upright_on,
+}
+import ./routes { Coaster, Route }
+import ./standing { coaster_stood_on, coaster_under }
 
 // A bump that's faster than this bursts the bottle.
 pub const bursting_speed = 300.0
-
-// About six degrees.
-pub const upright_tilt = 0.1
 
 // How long the bottle has to rest, with its cap shut, to land or to be given up for flat.
 pub const landing_ticks = 48
@@ -30,9 +31,6 @@ pub data Report { jet: Jet = Jet {}, impact: F64 = 0.0, event: Event? = none }
 
 // The bottle has stood upright on this coaster, with its cap shut, for so many ticks in a row.
 pub data Stay { coaster: Int, ticks: Int }
-
-// How a tick left the bottle. One that's been spilled, or only just set out, wasn't in play.
-pub data Snapshot { body: Body, is_cap_open: Bool, is_in_play: Bool }
 
 pub type Flight {
   pub readonly route: Route,
@@ -87,174 +85,6 @@ pub fn Flight.new(route: Route) -> Flight {
 
 fn filled_at(coaster: Coaster) -> Bottle { Bottle.fresh(coaster.drink, coaster.ground) }
 
-pub fn Flight.home_coaster(self) -> read Coaster { @route.coasters()[@home] }
-
-// The coaster that the flight started on isn't a landing.
-pub fn Flight.landings(self) -> Int { @visited.size - 1 }
-pub fn Flight.landings_needed(self) -> Int { @route.coasters().size - 1 }
-
-// The coaster that the bottle is directly on top of, whichever way up it is.
-pub fn Flight.coaster_below(self) -> Int? { coaster_under(@bottle.body, @route) }
-
-fn coaster_under(body: Body, route: Route) -> Int? {
-  route.coasters().find_where(coaster => is_over(body, coaster))
-}
-
-fn is_over(body: Body, coaster: Coaster) -> Bool {
-  (body.position.x - coaster.ground.x).abs() <= coaster_radius
-    and 0.0 < coaster.ground.y - body.position.y <= standing_height + 10.0
-}
-
-// However a route is laid out, one coaster can't hide another from a landing.
-proof fn is_over_one_at_most(body: Body, route: Route) {
-  spec coasters = route.coasters()
-  claim every i, one in coasters {
-    every j, other in coasters { i == j or not is_over(body, one) or not is_over(body, other) }
-  } by {
-    is_not_over_both(body, one, other)
-  }
-
-  routes.coasters_are_allowed(route)
-}
-
-proof fn is_not_over_both(body: Body, one: Coaster, other: Coaster) {
-  spec here = spot_at(one.ground)
-  spec there = spot_at(other.ground)
-  spec are_allowed = is_open(here) and is_open(there) and are_spaced(here, there)
-  claim if are_allowed and one.ground == here.ground() and other.ground == there.ground() {
-    not is_over(body, one) or not is_over(body, other)
-  }
-
-  spots.are_far_apart(here, there)
-  spots.are_far_apart(there, here)
-  are_close_across(body.position.x, here.x, there.x)
-  are_close_in_height(body.position.y, here.y, there.y)
-}
-
-// These two take the floats one axis at a time, and leave room for rounding.
-proof fn are_close_across(x: F64, one: Int, other: Int) {
-  spec is_over_both = (x - F64(one)).abs() <= 62.0 and (x - F64(other)).abs() <= 62.0
-  claim if 0 <= one <= 2400 and 0 <= other <= 2400 and is_over_both { (one - other).abs() < 200 }
-}
-
-proof fn are_close_in_height(y: F64, one: Int, other: Int) {
-  spec is_over_both = 0.0 < F64(one) - y <= 72.0 and 0.0 < F64(other) - y <= 72.0
-  claim if 0 <= one <= 1350 and 0 <= other <= 1350 and is_over_both { (one - other).abs() < 100 }
-}
-
-fn coaster_stood_on(body: Body, route: Route) -> Int? {
-  claim every index, coaster in route.coasters() {
-    (result == index) == rests_upright_on(body, coaster)
-  }
-
-  claim if result is some(index) { 0 <= index < route.coasters().size }
-
-  proof is_over_one_at_most(body, route)
-  if body.is_at_rest() and body.tilt.abs() <= upright_tilt {
-    coaster_under(body, route)
-  } else {
-    none
-  }
-}
-
-// The coaster that the bottle is standing upright and still on, if it has something to offer.
-pub fn Flight.coaster_pouring(self) -> Int? {
-  index = try coaster_stood_on(@bottle.body, @route)
-  if index != @home or not @bottle.contents.is_full() { index } else { none }
-}
-
-pub spec fn is_poured(report: Report) -> Bool {
-  report.event == :landed or report.event == :refilled
-}
-
-// These two spell out the rule in their own numbers, so that they share no slip with the code.
-spec fn is_still(body: Body) -> Bool {
-  body.support > 0 and body.velocity.length() < 12.0 and body.spin.abs() < 0.25
-}
-
-spec fn rests_upright_on(body: Body, coaster: Coaster) -> Bool {
-  is_still(body)
-    and body.tilt.abs() <= 0.1
-    and (body.position.x - coaster.ground.x).abs() <= 62.0
-    and 0.0 < coaster.ground.y - body.position.y <= 72.0
-}
-
-spec fn is_settled_on(snapshot: Snapshot, coaster: Coaster) -> Bool {
-  snapshot.is_in_play and not snapshot.is_cap_open and rests_upright_on(snapshot.body, coaster)
-}
-
-// Whether each of the latest so many ticks left the bottle settled on the coaster.
-pub spec fn has_stayed(past: [Snapshot], coaster: Coaster, ticks: Int) -> Bool {
-  0 <= ticks <= past.size
-    and every i in past.size - ticks..past.size { is_settled_on(past[i], coaster) }
-}
-
-spec fn has_lain_still(past: [Snapshot], ticks: Int) -> Bool {
-  0 <= ticks <= past.size and every i in past.size - ticks..past.size {
-    is_still(past[i].body) and not past[i].is_cap_open
-  }
-}
-
-// Whether tick `first` left the bottle lying fallen on something, and it has been neither up nor
-// spilled since.
-spec fn is_down_since(past: [Snapshot], first: Int) -> Bool {
-  0 <= first < past.size
-    and past[first].body.support > 0
-    and every i in first..past.size { past[i].is_in_play and past[i].body.tilt.abs() > 0.5 }
-}
-
-pub spec fn has_been_down(past: [Snapshot], ticks: Int) -> Bool {
-  any first in 0..past.size - ticks { is_down_since(past, first) }
-}
-
-// The count goes back to the start of the fall, and no further.
-spec fn is_latest_fall(fallen_ticks: Int?, past: [Snapshot]) -> Bool {
-  start = if fallen_ticks is some(ticks) { past.size - 1 - ticks } else { past.size }
-  (fallen_ticks is none or is_down_since(past, start))
-    and every first in 0..start { not is_down_since(past, first) }
-}
-
-// A stay is as long as the unbroken rest that it counts, no more and no less.
-spec fn is_latest_stay(stay: Stay?, past: [Snapshot], coasters: [Coaster]) -> Bool {
-  every index, coaster in coasters {
-    ticks = if stay is some(it) and it.coaster == index { it.ticks } else { 0 }
-    has_stayed(past, coaster, ticks)
-      and (ticks == past.size or not is_settled_on(past[past.size - ticks - 1], coaster))
-  }
-}
-
-// Support counts down from 8, so it tells which tick last touched something underneath. A bottle
-// that has just been set out is given its support.
-spec fn is_support_earned(body: Body, past: [Snapshot]) -> Bool {
-  touch = past.size - 10 + body.support
-  0 <= body.support <= 8
-    and (past.is_empty() or identical(past[past.size - 1].body, body))
-    and (body.support == 0
-      or touch < 0
-      or not past[touch + 1].is_in_play
-      or past[touch].body.touches_something_underneath())
-}
-
-// The keys only work the cap of a bottle that's in play.
-pub spec fn lifts_the_cap(before: Flight, controls: Controls) -> Bool {
-  controls.is_cap_open and before.stage is :ready | :flying
-}
-
-// The only ways in which the bottle's contents change in a tick.
-pub spec fn accounts_for_contents(before: Flight, report: Report, after: Flight) -> Bool {
-  (was, now) = (before.bottle.contents, after.bottle.contents)
-  match report.event {
-    some(:landed | :refilled | :replaced) =>
-      report.jet == Jet {} and now == Contents.fresh(after.home_coaster().drink)
-    some(:burst(liquid)) => now.total() == 0 and liquid == was.liquid - report.jet.liquid
-    some(:ran_flat) | none => if before.stage == :finished or after.stage == :ready {
-      now == was
-    } else {
-      keeps_every_unit(before.bottle, report.jet, after.bottle)
-    }
-  }
-}
-
 // Moves on by one tick.
 pub fn Flight.advance(edit self, controls: Controls) -> Report {
   // A landing counts only when the bottle has come to rest, upright, on that coaster.
@@ -263,7 +93,8 @@ pub fn Flight.advance(edit self, controls: Controls) -> Report {
     rests_upright_on(@bottle.body, @home_coaster()) and has_stayed(@past, @home_coaster(), 48)
   }
 
-  // A wall or a ceiling is nothing to land on.
+  // A wall or a ceiling is nothing to land on. Support lasts for 8 ticks, and the touch that earned
+  // it shows in the snapshot before the first of those, which makes 9.
   claim if is_poured(result) {
     any i in @past.size - 9..@past.size { @past[i].body.touches_something_underneath() }
   }
@@ -395,6 +226,27 @@ fn Flight.land(edit self, index: Int) -> Event {
   :landed
 }
 
+fn Flight.mop_up(edit self, mishap: Mishap, ticks_left: Int) -> Report {
+  require @stage is :spilled(_, _)
+
+  @ticks += 1
+  @stay = none
+  @resting_ticks = 0
+  @fallen_ticks = none
+  var report = Report { event: :replaced }
+  if ticks_left > 1 {
+    @stage = :spilled(mishap, ticks_left - 1)
+    report = Report { impact: @bottle.advance(Controls {}).impact }
+  } else {
+    @stage = :flying
+    @bottle = filled_at(@route.coasters()[@home])
+  }
+
+  @past =
+    proof_only(@past + [Snapshot { body: @bottle.body, is_cap_open: false, is_in_play: false }])
+  report
+}
+
 // Only a bottle that's being flown takes the mint. It's then used, however little it did.
 pub fn Flight.drop_mint(edit self) {
   // It changes the bottle's contents and nothing else, and a second one changes nothing.
@@ -434,23 +286,43 @@ pub fn Flight.abandon(edit self, mishap: Mishap) {
   @spills += 1
 }
 
-fn Flight.mop_up(edit self, mishap: Mishap, ticks_left: Int) -> Report {
-  require @stage is :spilled(_, _)
+pub fn Flight.home_coaster(self) -> read Coaster { @route.coasters()[@home] }
 
-  @ticks += 1
-  @stay = none
-  @resting_ticks = 0
-  @fallen_ticks = none
-  var report = Report { event: :replaced }
-  if ticks_left > 1 {
-    @stage = :spilled(mishap, ticks_left - 1)
-    report = Report { impact: @bottle.advance(Controls {}).impact }
-  } else {
-    @stage = :flying
-    @bottle = filled_at(@route.coasters()[@home])
+// The coaster that the flight started on isn't a landing.
+pub fn Flight.landings(self) -> Int { @visited.size - 1 }
+pub fn Flight.landings_needed(self) -> Int { @route.coasters().size - 1 }
+
+// The coaster that the bottle is directly on top of, whichever way up it is.
+pub fn Flight.coaster_below(self) -> Int? { coaster_under(@bottle.body, @route) }
+
+// The coaster that the bottle is standing upright and still on, if it has something to offer.
+pub fn Flight.coaster_pouring(self) -> Int? {
+  index = try coaster_stood_on(@bottle.body, @route)
+  if index != @home or not @bottle.contents.is_full() { index } else { none }
+}
+
+// These name parts of a tick's claims, so that the world can claim them too.
+
+pub spec fn is_poured(report: Report) -> Bool {
+  report.event == :landed or report.event == :refilled
+}
+
+// The keys only work the cap of a bottle that's in play.
+pub spec fn lifts_the_cap(before: Flight, controls: Controls) -> Bool {
+  controls.is_cap_open and before.stage is :ready | :flying
+}
+
+// The only ways in which the bottle's contents change in a tick.
+pub spec fn accounts_for_contents(before: Flight, report: Report, after: Flight) -> Bool {
+  (was, now) = (before.bottle.contents, after.bottle.contents)
+  match report.event {
+    some(:landed | :refilled | :replaced) =>
+      report.jet == Jet {} and now == Contents.fresh(after.home_coaster().drink)
+    some(:burst(liquid)) => now.total() == 0 and liquid == was.liquid - report.jet.liquid
+    some(:ran_flat) | none => if before.stage == :finished or after.stage == :ready {
+      now == was
+    } else {
+      keeps_every_unit(before.bottle, report.jet, after.bottle)
+    }
   }
-
-  @past =
-    proof_only(@past + [Snapshot { body: @bottle.body, is_cap_open: false, is_in_play: false }])
-  report
 }

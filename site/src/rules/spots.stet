@@ -111,6 +111,8 @@ pub spec fn spot_at(ground: Point) -> Spot {
 }
 
 pub proof fn loses_nothing_as_a_point(spot: Spot) {
+  // NaN is the one float that isn't equal to itself. So the second half says that the point has
+  // none, which lets `coasters_are_allowed` compare it by `==`.
   claim if is_open(spot) {
     spot_at(spot.ground()) == spot and spot.ground() == spot.ground()
   }

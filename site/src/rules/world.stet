@@ -1,6 +1,7 @@
 // A flight together with the mess that it makes.
 import ./bottle { Controls, obeys_the_nozzle }
-import ./flight { Flight, Report, accounts_for_contents, has_stayed, is_poured, lifts_the_cap }
+import ./flight { Flight, Report, accounts_for_contents, is_poured, lifts_the_cap }
+import ./past { has_stayed }
 import ./routes { Route }
 import ./spray { Spray, Stain, liquid_in }
 
