@@ -91,19 +91,6 @@ pub spec fn keeps_every_unit(before: Bottle, jet: Jet, after: Bottle) -> Bool {
 }
 
 pub fn Bottle.advance(edit self, controls: Controls, wind: Point = point(0.0, 0.0)) -> Outcome {
-  // Whatever lies against the nozzle is what comes out, and only while the cap is lifted.
-  claim if old @phase_at_nozzle() == :liquid { result.jet.free == 0 }
-  claim if old @phase_at_nozzle() == :gas { result.jet.liquid == 0 and result.jet.dissolved == 0 }
-  claim if not controls.is_cap_open { result.jet == Jet {} }
-
-  claim if controls.is_cap_open and old @contents.pressure() > 0 { result.jet.total() > 0 }
-
-  // Nothing is made and nothing goes missing, and no gas goes back into the drink.
-  claim @contents.total() + result.jet.total() == old @contents.total()
-  claim @contents.liquid + result.jet.liquid == old @contents.liquid
-  claim @contents.dissolved <= old @contents.dissolved
-  claim @contents.drink == old @contents.drink
-
   claim obeys_the_nozzle(old self, controls.is_cap_open, result.jet)
   claim keeps_every_unit(old self, result.jet, self)
   claim earns_its_support(old @body, @body)
