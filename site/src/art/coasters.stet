@@ -6,7 +6,9 @@ import ../rules/flight { Flight }
 import ../rules/geometry { Point, point, rect }
 import ../rules/routes { Coaster, Route, coaster_radius }
 import ./colors { color_of, shade_of }
-import ./sketch { Pen, at, box, circle, dot, fill, ink, inked, label, line, oval, paper, scatter }
+import ./sketch {
+  Pen, at, box, circle, dot, fill, ink, inked, label, outline, oval, paper, scatter,
+}
 
 pub fn draw(pen: Pen, route: Route, visited: [Int], seconds: F64) {
   for index, coaster in route.coasters() {
@@ -46,7 +48,7 @@ fn name_tag(pen: Pen, coaster: Coaster) {
 
 fn tick_mark(pen: Pen) {
   inked(pen, circle(0.0, 28.0, 14.0), "#7fe0b0")
-  line(pen, "M-6 28l4 5l8 -10", ink, 3.5)
+  outline(pen, "M-6 28l4 5l8 -10")
 }
 
 // Points from the edge of the screen to each coaster that's out of sight and still to visit.

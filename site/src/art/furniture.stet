@@ -2,41 +2,55 @@
 import browser
 import ../rules/geometry { Rect, point }
 import ../rules/kitchen { chimney, counter, floor, fridge, hood, table_top }
-import ./sketch { Pen, at, box, box_of, circle, fill, ink, inked, label, line, outline, paper }
+import ./sketch {
+  Pen, at, box, box_of, circle, coral, fill, ink, inked, label, line, outline, paper, steel,
+}
 
 const wood = "#dba36a"
-const steel = "#d5dde3"
 const cooker_left = 1130.0
+const cooker_width = counter.right - cooker_left
+
+// The outer edge of each piece, which is drawn with the piece and then again over the stains.
+const shelf_shapes: List<Text> = kitchen.shelves.map(shelf => box_of(shelf, radius: 4.0))
+const sill_shape = box_of(kitchen.sill, radius: 5.0)
+const cupboards_shape = box(-10.0, counter.top, cooker_left + 10.0, counter.height())
+const cooker_shape = box(cooker_left, counter.top, cooker_width, counter.height(), radius: 4.0)
+const chimney_shape = box_of(chimney)
+const hood_shape = box_of(hood, radius: 10.0)
+const table_shape = box_of(table_top, radius: 6.0)
+const fridge_shape = box_of(Rect { ..fridge, right: fridge.right + 30.0 }, radius: 14.0)
+const floor_shape = "M0 {floor}H{kitchen.width}"
+
+const shapes: List<Text> = shelf_shapes + [
+  sill_shape,
+  cupboards_shape,
+  cooker_shape,
+  chimney_shape,
+  hood_shape,
+  table_shape,
+  fridge_shape,
+  floor_shape,
+]
+
+pub fn draw_outlines(pen: Pen) {
+  for shape in shapes { outline(pen, shape) }
+}
 
 pub fn draw(pen: Pen) {
   for solid in kitchen.shelves + [kitchen.sill, hood, chimney, fridge, table_top] {
     shadow(pen, solid)
   }
 
-  for shelf in kitchen.shelves { bracketed_shelf(pen, shelf) }
-  inked(pen, box_of(kitchen.sill, radius: 5.0), paper)
+  for i, shelf in kitchen.shelves { bracketed_shelf(pen, shelf, shelf_shapes[i]) }
+  inked(pen, sill_shape, paper)
   cupboards(pen)
-  at(pen, point(cooker_left, counter.top), () => cooker(pen))
+  inked(pen, cooker_shape, "#f7efdc")
+  at(pen, point(cooker_left, counter.top), () => cooker_face(pen))
   extractor(pen)
   dining_table(pen)
-  at(pen, point(fridge.left, fridge.top), () => refrigerator(pen))
-  line(pen, "M0 {floor}H{kitchen.width}", ink, 3.5)
-}
-
-// The outer edges alone. test/outlines.py checks that they agree with the drawing.
-pub fn draw_outlines(pen: Pen) {
-  for shelf in kitchen.shelves { outline(pen, box_of(shelf, radius: 4.0)) }
-  outline(pen, box_of(kitchen.sill, radius: 5.0))
-  outline(pen, box(-10.0, counter.top, cooker_left + 10.0, counter.height()))
-  outline(
-    pen,
-    box(cooker_left, counter.top, counter.right - cooker_left, counter.height(), radius: 4.0),
-  )
-  outline(pen, box_of(chimney))
-  outline(pen, box_of(hood, radius: 10.0))
-  outline(pen, box_of(table_top, radius: 6.0))
-  outline(pen, box(fridge.left, fridge.top, fridge.width() + 30.0, fridge.height(), radius: 14.0))
-  outline(pen, "M0 {floor}H{kitchen.width}")
+  inked(pen, fridge_shape, "#f5a08c")
+  at(pen, point(fridge.left, fridge.top), () => fridge_face(pen))
+  outline(pen, floor_shape)
 }
 
 fn shadow(pen: Pen, solid: Rect) {
@@ -47,17 +61,17 @@ fn shadow(pen: Pen, solid: Rect) {
   )
 }
 
-fn bracketed_shelf(pen: Pen, shelf: Rect) {
+fn bracketed_shelf(pen: Pen, shelf: Rect, shape: Str) {
   for x in [shelf.left + 50.0, shelf.right - 50.0] {
     fill(pen, "M{x - 7.0} {shelf.bottom}h14v26q0 16 -7 22q-7 -6 -7 -22z", "#8fb5b3")
   }
 
-  inked(pen, box_of(shelf, radius: 4.0), wood)
+  inked(pen, shape, wood)
   line(pen, "M{shelf.left + 24.0} {shelf.top + 9.0}h90m40 5h70", "#c48a52", 2.0)
 }
 
 fn cupboards(pen: Pen) {
-  inked(pen, box(-10.0, counter.top, cooker_left + 10.0, counter.height()), "#3f7f86")
+  inked(pen, cupboards_shape, "#3f7f86")
   fill(pen, box(0.0, floor - 28.0, cooker_left, 26.0), "#2f5f6a")
   for i in 0..6 {
     x = 14.0 + F64(i) * 185.0
@@ -68,34 +82,30 @@ fn cupboards(pen: Pen) {
 
   inked(pen, box(-10.0, counter.top, cooker_left + 10.0, 30.0, radius: 4.0), wood)
   inked(pen, "M660 1000h250v84q0 16 -16 16h-218q-16 0 -16 -16z", paper)
-  fill(pen, "M690 1003h62v130h-62z", "#f08a76")
+  fill(pen, "M690 1003h62v130h-62z", coral)
   line(pen, "M692 1108h58M692 1118h58", paper, 3.0)
 }
 
-fn cooker(pen: Pen) {
-  width = counter.right - cooker_left
-  inked(pen, box(0.0, 0.0, width, counter.height(), radius: 4.0), "#f7efdc")
-  inked(pen, box(0.0, 0.0, width, 14.0, radius: 4.0), "#4b4a63")
-  for i in 0..5 {
-    inked(pen, circle(45.0 + F64(i) * 50.0, 44.0, 11.0), "#f08a76")
-  }
+fn cooker_face(pen: Pen) {
+  inked(pen, box(0.0, 0.0, cooker_width, 14.0, radius: 4.0), "#4b4a63")
+  for i in 0..5 { inked(pen, circle(45.0 + F64(i) * 50.0, 44.0, 11.0), coral) }
 
-  inked(pen, box(22.0, 76.0, width - 44.0, 176.0, radius: 12.0), "#efe2c4")
-  inked(pen, box(52.0, 122.0, width - 104.0, 100.0, radius: 12.0), "#4b4a63")
+  inked(pen, box(22.0, 76.0, cooker_width - 44.0, 176.0, radius: 12.0), "#efe2c4")
+  inked(pen, box(52.0, 122.0, cooker_width - 104.0, 100.0, radius: 12.0), "#4b4a63")
   line(pen, "M80 200l44 -56M108 200l22 -28", "#6d6c88", 7.0)
-  line(pen, "M56 99H{width - 56.0}", ink, 7.0)
+  line(pen, "M56 99H{cooker_width - 56.0}", ink, 7.0)
 }
 
 fn extractor(pen: Pen) {
-  inked(pen, box_of(chimney), steel)
+  inked(pen, chimney_shape, steel)
   line(pen, "M{chimney.left + 20.0} 20V490", "#eef3f6", 9.0)
   line(pen, "M{chimney.left} 250H{chimney.right}", ink, 2.0)
-  inked(pen, box_of(hood, radius: 10.0), steel)
+  inked(pen, hood_shape, steel)
   for i in 0..8 {
     line(pen, "M{hood.left + 30.0 + F64(i) * 18.0} 530v20", "#8d99a6", 5.0)
   }
 
-  fill(pen, circle(hood.right - 40.0, 540.0, 7.0), "#f08a76")
+  fill(pen, circle(hood.right - 40.0, 540.0, 7.0), coral)
 }
 
 // The legs stand against the wall, behind the bottle's path, so they're drawn as background.
@@ -104,19 +114,14 @@ fn dining_table(pen: Pen) {
     fill(pen, "M{x} {table_top.bottom}h22l-4 {floor - table_top.bottom}h-14z", "#9dbfba")
   }
 
-  inked(pen, box_of(table_top, radius: 6.0), paper)
+  inked(pen, table_shape, paper)
   for i in 0..9 {
-    fill(
-      pen,
-      box(table_top.left + 20.0 + F64(i) * 40.0, table_top.top + 2.0, 20.0, 20.0),
-      "#f08a76",
-    )
+    fill(pen, box(table_top.left + 20.0 + F64(i) * 40.0, table_top.top + 2.0, 20.0, 20.0), coral)
   }
 }
 
-fn refrigerator(pen: Pen) {
-  inked(pen, box(0.0, 0.0, fridge.width() + 30.0, fridge.height(), radius: 14.0), "#f5a08c")
-  line(pen, "M0 210H{fridge.width()}M0 630H{fridge.width()}", ink, 3.5)
+fn fridge_face(pen: Pen) {
+  outline(pen, "M0 210H{fridge.width()}M0 630H{fridge.width()}")
   line(pen, "M20 26V186M20 236V606", "#fac0b1", 9.0)
   inked(pen, box(42.0, 100.0, 16.0, 84.0, radius: 8.0), steel)
   inked(pen, box(42.0, 240.0, 16.0, 130.0, radius: 8.0), steel)

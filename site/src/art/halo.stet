@@ -4,13 +4,12 @@ import math { pi, tau }
 import ../rules/bottle { Bottle }
 import ../rules/flight { Flight, bursting_speed, landing_ticks }
 import ../rules/geometry { point, turned }
-import ./sketch { Pen, at, ink, inked, label, line, paper }
+import ./sketch { Pen, at, coral, ink, inked, label, line, paper }
 
 const radius = 82.0
 const gauge_start = -pi / 2.0 - 0.6
 const gauge_sweep = 1.2
 const green = "#7fe0b0"
-const coral = "#f08a76"
 
 pub fn draw(pen: Pen, flight: Flight) {
   if flight.stage != :flying { return }

@@ -3,7 +3,7 @@ import browser
 import ../rules/bottle { Bottle }
 import ../rules/camera { Camera, Framing, whole_kitchen }
 import ../rules/geometry { Point, point }
-import ../rules/kitchen { Prop }
+import ../rules/kitchen
 import ../rules/routes { Route }
 import ../rules/ticks { tick_seconds }
 import ../rules/world { World }
@@ -14,7 +14,7 @@ import ./guides { Guides }
 import ./halo
 import ./mess
 import ./props
-import ./sketch { Pen, box, dot, fill, ink, line, oval, paper, pen_of }
+import ./sketch { Pen, box, ink, line, paper, pen_of }
 import ./rocket
 
 // A denser screen than this would cost more than anyone could see.
@@ -39,7 +39,7 @@ pub fn draw_waiting(
   (pen, framing) = backdrop(canvas, mural, whole_kitchen) else return
   start = route.coasters()[0]
   bottle = Bottle.fresh(start.drink, start.ground)
-  cat_eyes(pen, bottle.body.position)
+  props.draw_cat_eyes(pen, bottle.body.position)
   drafts.draw(pen, route, seconds)
   guides.draw_allowed(pen, 1.0 / framing.scale)
   coasters.draw(pen, route, [0], seconds)
@@ -90,7 +90,7 @@ fn picture_frame(pen: Pen) {
 pub fn draw_world(pen: Pen, world: World) {
   seconds = F64(world.age) * tick_seconds
   outline_solids(pen)
-  cat_eyes(pen, world.flight.bottle.body.position)
+  props.draw_cat_eyes(pen, world.flight.bottle.body.position)
   drafts.draw(pen, world.flight.route, seconds)
   coasters.draw(pen, world.flight.route, world.flight.visited, seconds)
   mess.draw_spray(pen, world.spray)
@@ -104,15 +104,4 @@ fn outline_solids(pen: Pen) {
   furniture.draw_outlines(pen)
   props.draw_outlines(pen)
   pen.restore()
-}
-
-// The cat watches the bottle, and its pupils widen as that comes near.
-fn cat_eyes(pen: Pen, watched: Point) {
-  for across in [21.0, 49.0] {
-    eye = point(Prop.cat.bounds.left + across, Prop.cat.bounds.top + 34.0)
-    pupil = eye + (watched - eye).normalize_or_zero() * 3.0
-    alarm = (1.0 - (watched - eye).length() / 600.0).clamp(0.0, 1.0)
-    dot(pen, eye, 8.5, "#e9f07a")
-    fill(pen, oval(pupil.x, pupil.y, 2.0 + alarm * 3.5, 5.5), ink)
-  }
 }

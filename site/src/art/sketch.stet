@@ -7,6 +7,9 @@ pub type Pen = CanvasRenderingContext2D
 
 pub const ink = "#2c2a3d"
 pub const paper = "#fffaf0"
+pub const coral = "#f08a76"
+pub const steel = "#d5dde3"
+
 const ink_width = 3.5
 
 pub fn pen_of(canvas: HTMLCanvasElement) -> Pen {
