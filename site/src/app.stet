@@ -2,10 +2,10 @@
 import browser
 import icons { Icon }
 import ./audio
-import ./commands
 import ./editing
 import ./game
 import ./input
+import ./keyboard
 import ./rules/coach
 import ./rules/world { World }
 import ./views/dashboard { Dashboard }
@@ -19,16 +19,6 @@ import ./views/tool_button { ToolButton }
 // There's no way to the mint that skips the test for a pause or the menu.
 claim never uses World.drop_mint except [game.drop_mint]
 
-fn press_key(event: KeyEvent) {
-  if game.screen == :editor { editing.steer(event) }
-  if game.screen != :playing { return }
-  input.press_key(event)
-  commands.press_key(event)
-
-  // Colemak has R where S would be. This comes last so that a new bottle doesn't cost the mint.
-  commands.press_mint_key(event)
-}
-
 view Page() {
   live is_in_flight = game.screen is :playing | :paused
   live is_editing = game.screen == :editor
@@ -37,8 +27,8 @@ view Page() {
     class="light"
     class.with-panel={not @is_in_flight}
     class.editing={@is_editing}
-    on.keydown={press_key(event)}
-    on.keyup={input.release(event.code)}
+    on.keydown={keyboard.press(event)}
+    on.keyup={keyboard.release(event)}
   >
     <div
       class="stage"

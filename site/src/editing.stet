@@ -55,7 +55,6 @@ table direction_of(key: Str) -> Point? {
 // The arrows work wherever the focus is, and take it to the kitchen, so that Enter then places.
 pub fn steer(event: KeyEvent) {
   direction = direction_of(event.key) else return
-  if event.ctrl or event.meta or event.alt { return }
   event.prevent_default()
   moved = @aim + direction * (if event.shift { F64(spots.grid) } else { stride })
   @aim = rect(0.0, 0.0, kitchen.width, kitchen.height).nearest_to(moved)

@@ -1,5 +1,5 @@
 // The keys and fingers that are down now.
-import ./rules/keys { Control, Keys, control_for }
+import ./rules/keys { Control, Keys }
 
 pub var keys = Keys()
 pub var is_touch_screen = Window.matches_media("(pointer: coarse)")
@@ -7,10 +7,3 @@ pub var is_touch_screen = Window.matches_media("(pointer: coarse)")
 pub fn press(holder: Str, control: Control) { @keys.press(holder, control) }
 pub fn release(holder: Str) { @keys.release(holder) }
 pub fn release_all() { @keys = Keys() }
-
-pub fn press_key(event: KeyEvent) {
-  control = control_for(event.code) else return
-  if event.ctrl or event.meta or event.alt { return }
-  event.prevent_default()
-  press(event.code, control)
-}

@@ -1,9 +1,9 @@
 // The keys in a pause, and those that are held down into one.
 import test_tabs { BrowserTab, css, role, wait }
-import ./commands
 import ./helpers/flying { hold, waggle }
 import ./helpers/readings { Status, reading, status }
 import ./helpers/tabs { open_game, sound_key }
+import ./keyboard { commands }
 
 with test_tabs
 
@@ -33,7 +33,7 @@ fn move_focus(tab: BrowserTab, focus: Focus) {
 
 test "every key that the pause dialog lists works there, wherever the focus is" {
   set_time_limit(5m)
-  (command, occasion) = (each(commands.in_flight), each(Occasion.all))
+  (command, occasion) = (each(commands), each(Occasion.all))
   focus = if occasion == :in_flight { each(Focus.all) } else { Focus.where_it_began }
   tab = paused(occasion)
   expect tab.has_text(css("dialog"), command.label)
@@ -103,8 +103,7 @@ test "Escape that's held down for a moment leaves the flight paused" {
 }
 
 // Every command's key, and the two that press a button.
-const held_keys: List<Text> =
-  commands.in_flight.map(command => "{command.keys}") + ["space", "enter"]
+const held_keys: List<Text> = commands.map(command => "{command.keys}") + ["space", "enter"]
 
 // When the key goes down.
 type Onset = in_flight | in_a_pause | just_before_a_pause
