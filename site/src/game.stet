@@ -1,7 +1,5 @@
 // The game that's being played, and the loop that moves and draws it.
 import browser
-import router
-import storage
 import ./art/guides { Guides }
 import ./art/mural
 import ./art/scene
@@ -10,20 +8,18 @@ import ./audio
 import ./editing
 import ./input
 import ./my_route
+import ./records
 import ./rules/bottle { Controls }
 import ./rules/camera { Camera }
 import ./rules/pilot { Pilot }
 import ./rules/readouts
 import ./rules/routes { Route }
-import ./rules/scores { Records, Score }
+import ./rules/scores { Score }
 import ./rules/ticks { tick_seconds, ticks_per_second }
 import ./rules/world { World }
 
 // A hidden tab gets no frames, so a longer gap between two than this counts as this.
 const longest_frame_ms = 100.0
-
-// The pause can lie over Mint, so a touch this soon after it may be the rest of a double tap.
-const mint_wait_ms = 500.0
 
 // How long the autopilot admires its mess before it starts again.
 const encore_ticks = 5 * ticks_per_second
@@ -42,13 +38,6 @@ pub live route = if @screen is :menu | :editor and @choice is :mine(_) {
 }
 
 pub live can_give_up = @world.flight.stage == :flying
-pub live records = @saved.value
-
-// A link has its route after the `#`, which a browser never sends to the server.
-pub live shared_route = Route.linked(router.fragment())
-pub var is_link_refused = false
-
-live saved = storage.slot("lemonade-lander", Records {})
 
 var choice = Route.breakfast
 
@@ -66,18 +55,7 @@ var painted_stains: Int? = none
 // Time that has passed but is less than a whole tick, in thousandths of a tick.
 var spare_time = 0
 
-// When the last pause ended, on the clock that stamps events.
-var pause_end_ms: F64? = none
-
 pub fn show_menu(chosen: Route) { begin(chosen, :menu) }
-
-// A link that's pasted into a tab that has the game already doesn't load the page again.
-task open_link {
-  restart on router.fragment()
-
-  show_menu(@shared_route else :breakfast)
-  @is_link_refused = @shared_route is none and not router.fragment().is_empty()
-}
 
 pub fn show_editor() {
   begin(:mine(my_route.layout), :editor)
@@ -92,19 +70,13 @@ pub fn play(chosen: Route) {
 }
 
 fn begin(chosen: Route, next_screen: Screen) {
-  show(next_screen)
+  @screen = next_screen
   @choice = chosen
-  if next_screen != :menu { @is_link_refused = false }
   if @is_waiting { @camera.closeness = 0.0 } else { @world = World.new(chosen) }
   @pilot = Pilot()
   @painted_stains = none
   @spare_time = 0
   let_go()
-}
-
-fn show(next_screen: Screen) {
-  if @screen == :paused { @pause_end_ms = window.performance.now() }
-  @screen = next_screen
 }
 
 pub fn pause() {
@@ -118,7 +90,7 @@ fn let_go() {
 }
 
 pub fn resume() {
-  if @screen == :paused { show(:playing) }
+  if @screen == :paused { @screen = :playing }
 }
 
 // This also ends a pause.
@@ -133,12 +105,6 @@ pub fn drop_mint() {
   claim if old @screen != :playing { World.drop_mint never called }
 
   if @screen == :playing { @world.drop_mint() }
-}
-
-// This goes by when the touch began, since a busy page may hear of it much later.
-pub fn touch_mint(touch: PointerEvent) {
-  if @pause_end_ms is some(end) and touch.time_stamp < end + mint_wait_ms { return }
-  drop_mint()
 }
 
 // Nobody is flying once the page is left or hidden, or another window has the keyboard, and a key
@@ -208,7 +174,7 @@ fn fly() {
 }
 
 fn finish(score: Score) {
-  @screen = :results(score, @saved.change(it => it.add(score)))
+  @screen = :results(score, records.add(score))
   let_go()
 }
 

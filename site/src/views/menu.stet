@@ -2,7 +2,9 @@
 import ../art/colors { color_of }
 import ../game
 import ../input
+import ../link
 import ../my_route
+import ../records
 import ../rules/readouts
 import ../rules/routes { Route, built_in }
 import ./lemons { Lemons }
@@ -26,7 +28,7 @@ pub view Menu() {
       <h1><small>"The "</small>"Lemonade Lander"</h1>
       <p>"Fly a soda bottle to every coaster in the kitchen. Someone else can mop."</p>
     </hgroup>
-    if game.is_link_refused {
+    if link.is_refused {
       <p id="refusal" class="refusal" role="alert" on.mount={Window.scroll_into_view("refusal")}>
         "That link isn't a route."
       </p>
@@ -45,7 +47,7 @@ pub view Menu() {
           "Edit"
         </button>
       </div>
-      if game.shared_route is some(route) { <RouteButton route={route}/> }
+      if link.route is some(route) { <RouteButton route={route}/> }
     </div>
     <div class="dock">
       <Share route={game.route}/>
@@ -115,7 +117,7 @@ view RouteButton(route: Route) {
       }
     </span>
     <small>{route.summary()}</small>
-    if game.records.best_for(route) is some(best) {
+    if records.all.best_for(route) is some(best) {
       <small class="best"><Lemons count={best.lemons}/>"Best {readouts.clock(best.ticks)}"</small>
     }
   </button>

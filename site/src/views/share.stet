@@ -1,10 +1,10 @@
 // The link to a layout, which is only offered once this browser has finished it.
 import browser
-import ../game
+import ../records
 import ../rules/routes { Route }
 
 pub view Share(route: Route) {
-  code = game.records.code_to_share(route) else return
+  code = records.all.code_to_share(route) else return
 
   <Link key={code} code={code}/>
 }

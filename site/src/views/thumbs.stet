@@ -1,6 +1,7 @@
 // The three flying keys and the mint, as buttons for a touch screen.
 import ../game
 import ../input
+import ../mint_button
 import ../rules/keys { Control }
 
 pub view ThumbPad() {
@@ -33,7 +34,7 @@ view MintButton() {
   <button
     class="mint"
     class.used={not game.world.flight.has_mint}
-    on.pointerdown={game.touch_mint(event)}
+    on.pointerdown={mint_button.press(event)}
     on.contextmenu={event.prevent_default()}
   >
     "Mint"
