@@ -3,10 +3,12 @@ import browser
 import icons { Icon }
 import ./audio
 import ./editing
+import ./frames
 import ./game
 import ./input
 import ./keyboard
 import ./rules/coach
+import ./rules/flight { Flight }
 import ./rules/world { World }
 import ./views/dashboard { Dashboard }
 import ./views/editor { Editor }
@@ -43,30 +45,30 @@ view Page() {
         aria-label="The kitchen"
         aria-describedby={if @is_editing { "editor-keys" }}
         on.keydown={if @is_editing { editing.press_in_kitchen(event) }}
-        on.mount={await game.run(element)}
+        on.mount={await frames.run(element)}
       ></canvas>
-      if @is_in_flight { <Coach/> }
+      if @is_in_flight and game.world is some(world) { <Coach world={world}/> }
     </div>
     match game.screen {
       :menu => <Menu/>
       :editor => <Editor/>
-      :results(score, is_record) => <Results score={score} is_record={is_record}/>
-      :playing | :paused => <Bar/>
+      :results(score, is_record) => if game.world is some(world) {
+        <Results world={world} score={score} is_record={is_record}/>
+      }
+      :playing | :paused => if game.world is some(world) { <Cockpit flight={world.flight}/> }
     }
-    if @is_in_flight and input.is_touch_screen { <ThumbPad/> }
-    if game.screen == :paused { <Pause/> }
   </main>
 }
 
-view Coach() {
-  live advice = coach.advice(game.world, is_touch: input.is_touch_screen)
+view Coach(world: World) {
+  live advice = coach.advice(world, is_touch: input.is_touch_screen)
 
   <p class="coach" class.silent={@advice.is_empty()} role="status">{@advice}</p>
 }
 
-view Bar() {
+view Cockpit(flight: Flight) {
   <div class="bar">
-    <Dashboard flight={game.world.flight}/>
+    <Dashboard flight={flight}/>
     <div class="tools">
       <ToolButton aria-label="Sound" aria-pressed={audio.is_on} on.press={audio.toggle()}>
         <Icon name={if audio.is_on { icons.volume_2 } else { icons.volume_x }}/>
@@ -74,4 +76,6 @@ view Bar() {
       <ToolButton aria-label="Pause" on.press={game.pause()}><Icon name={icons.pause}/></ToolButton>
     </div>
   </div>
+  if input.is_touch_screen { <ThumbPad has_mint={flight.has_mint}/> }
+  if game.screen == :paused { <Pause route={flight.route}/> }
 }

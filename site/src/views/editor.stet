@@ -1,6 +1,7 @@
 // The panel for laying out My route.
 import icons { Icon }
 import ../art/colors { color_of }
+import ../choice
 import ../editing
 import ../game
 import ../input
@@ -14,8 +15,8 @@ pub view Editor() {
 
   <section class="panel" aria-label="Editor">
     <div class="heading">
-      <hgroup><h1>"My route"</h1><p class="par">{game.route.summary()}</p></hgroup>
-      <div class="choices"><button on.click={game.show_menu(game.route)}>"Done"</button></div>
+      <hgroup><h1>"My route"</h1><p class="par">{choice.route.summary()}</p></hgroup>
+      <div class="choices"><button on.click={game.show_menu(choice.route)}>"Done"</button></div>
     </div>
     <p class="notice" role="status">
       {if editing.notice.is_empty() { advice } else { editing.notice }}

@@ -1,5 +1,6 @@
 // The first screen: what the game is, how to fly, and the choice of route.
 import ../art/colors { color_of }
+import ../choice
 import ../game
 import ../input
 import ../link
@@ -12,15 +13,15 @@ import ./share { Share }
 
 pub view Menu() {
   // If the menu opens with Fly! disabled, Edit takes the focus in its place.
-  var is_stranded = not game.route.can_be_flown()
+  var is_stranded = not choice.route.can_be_flown()
 
   // The layouts come last, where a short screen would hide them.
   task reveal_layout {
-    run while game.route.layout() is not none
-    restart on game.route.short_name()
+    run while choice.route.layout() is not none
+    restart on choice.route.short_name()
 
     await next_draw()
-    Window.scroll_into_view("route-{game.route.short_name()}")
+    Window.scroll_into_view("route-{choice.route.short_name()}")
   }
 
   <section class="panel" aria-label="Menu">
@@ -41,7 +42,7 @@ pub view Menu() {
         <button
           class="edit"
           autofocus={@is_stranded}
-          disabled={game.route is :shared(_)}
+          disabled={choice.route is :shared(_)}
           on.click={game.show_editor()}
         >
           "Edit"
@@ -50,14 +51,14 @@ pub view Menu() {
       if link.route is some(route) { <RouteButton route={route}/> }
     </div>
     <div class="dock">
-      <Share route={game.route}/>
+      <Share route={choice.route}/>
       <FlyButton autofocus/>
     </div>
   </section>
 }
 
 pub view FlyButton(...button) {
-  can_fly = game.route.can_be_flown()
+  can_fly = choice.route.can_be_flown()
 
   <div class="fly">
     if not can_fly {
@@ -67,7 +68,7 @@ pub view FlyButton(...button) {
       class="go"
       disabled={not can_fly}
       aria-describedby={if not can_fly { "why-not" }}
-      on.click={game.play(game.route)}
+      on.click={game.play(choice.route)}
       ...
     >
       "Fly!"
@@ -107,8 +108,8 @@ view RouteButton(route: Route) {
     id="route-{route.short_name()}"
     class="plain route"
     aria-label={route.title()}
-    aria-pressed={route == game.route}
-    on.click={if route != game.route { game.show_menu(route) }}
+    aria-pressed={route == choice.route}
+    on.click={if route != choice.route { game.show_menu(route) }}
   >
     <b>{route.title()}</b>
     <span class="drinks">

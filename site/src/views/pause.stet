@@ -3,9 +3,10 @@ import widgets/shortcuts
 import ../game
 import ../input
 import ../keyboard
+import ../rules/routes { Route }
 import ./menu { HowToFly }
 
-pub view Pause() {
+pub view Pause(route: Route) {
   <dialog.Dialog
     class="pause"
     aria-label="Paused"
@@ -19,8 +20,8 @@ pub view Pause() {
     <button class="go" autofocus on.click={game.resume()}>"Carry on"</button>
     <div class="choices">
       <button disabled={not game.can_give_up} on.click={game.give_up()}>"New bottle"</button>
-      <button on.click={game.play(game.route)}>"Start again"</button>
-      <button on.click={game.show_menu(game.route)}>"Menu"</button>
+      <button on.click={game.play(route)}>"Start again"</button>
+      <button on.click={game.show_menu(route)}>"Menu"</button>
     </div>
   </dialog.Dialog>
 }

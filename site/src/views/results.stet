@@ -1,14 +1,16 @@
 // What's shown beside the painted kitchen, once the last coaster has been reached.
 import ../game
+import ../painting
 import ../rules/readouts
 import ../rules/scores { Score }
+import ../rules/world { World }
 import ./lemons { Lemon }
 import ./share { Share }
 
 // How long a player may go on flying before they see that the flight is over.
 const reaction_time = 1s
 
-pub view Results(score: Score, is_record: Bool) {
+pub view Results(world: World, score: Score, is_record: Bool) {
   // The buttons appear where the touch buttons were, and most of them wipe the painted kitchen.
   var is_unnoticed = true
 
@@ -26,7 +28,7 @@ pub view Results(score: Score, is_record: Bool) {
     <hgroup>
       <h1 tabindex="-1" autofocus>"{score.route.title()} is served!"</h1>
       <p>
-        "You left "<b>{readouts.milliliters(game.world.spray.stuck)}</b>" of soda on the kitchen."
+        "You left "<b>{readouts.milliliters(world.spray.stuck)}</b>" of soda on the kitchen."
       </p>
     </hgroup>
     <p class="time">
@@ -44,7 +46,7 @@ pub view Results(score: Score, is_record: Bool) {
     <Share route={score.route}/>
     <div class="choices">
       <button on.click={game.play(score.route)}>"Again"</button>
-      <button on.click={game.save_picture()}>"Save picture"</button>
+      <button on.click={painting.save(world)}>"Save picture"</button>
       <button on.click={game.show_menu(score.route)}>"Menu"</button>
     </div>
   </section>

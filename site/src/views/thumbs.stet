@@ -1,14 +1,13 @@
 // The three flying keys and the mint, as buttons for a touch screen.
-import ../game
 import ../input
 import ../mint_button
 import ../rules/keys { Control }
 
-pub view ThumbPad() {
+pub view ThumbPad(has_mint: Bool) {
   <div class="thumbs">
     <ThumbButton control={:left} name="Tilt left" face="←"/>
     <ThumbButton control={:right} name="Tilt right" face="→"/>
-    <MintButton/>
+    <MintButton has_mint={has_mint}/>
     <ThumbButton control={:cap} name="Lift the cap" face="Cap"/>
   </div>
 }
@@ -30,10 +29,10 @@ view ThumbButton(control: Control, name: Str, face: Str) {
 }
 
 // A click would come late, and not at all while another finger is down.
-view MintButton() {
+view MintButton(has_mint: Bool) {
   <button
     class="mint"
-    class.used={not game.world.flight.has_mint}
+    class.used={not has_mint}
     on.pointerdown={mint_button.press(event)}
     on.contextmenu={event.prevent_default()}
   >
