@@ -1,3 +1,4 @@
+// A flight by keys, as the dashboard and the advice tell it.
 import test_tabs { becomes_true, css, wait }
 import ./helpers/flying { hold, topple, waggle }
 import ./helpers/readings { reading }
@@ -37,6 +38,19 @@ test "lifting the cap spends both pressure and drink, until it's let go" {
 
   // Sixty ticks at about 360 microliters leave 378 ml, and 400,000 units in 122 ml are 3.2 bars.
   expect [reading(tab, "Lemonade"), reading(tab, "Pressure")] == ["379 ml", "3.2 bar"]
+}
+
+test "the first flight in README.md goes as it says" {
+  set_time_limit(120s)
+  tab = open_game()
+  waggle(tab, 8)
+  expect reading(tab, "Pressure") == "4.0 bar"
+  wait(1s)
+  hold(tab, "space", 500ms)
+  expect tab.is_visible("Come down gently on a bubbling coaster.")
+  wait(4s)
+  expect ["Lemonade", "Pressure", "Spills"].map(name => reading(tab, name))
+    == ["400 ml", "0.3 bar", "0"]
 }
 
 test "the coach leads a beginner from waggling to a splat, and on to a new bottle" {
